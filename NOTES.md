@@ -1,0 +1,19 @@
+# Notes
+
+## Open questions
+- **What is an exclusive total?** SPEC.md doesn't say. Here it's the items that belong to a category
+  alone: every path from the top of the hierarchy to the item goes through that category. The other
+  common meaning, the items filed directly under it, is reported too, as `own`.
+- **May an amount be negative?** "Whole-number" is taken to allow it, as for a refund. An overlap can
+  then be negative, and an exclusive total can be larger than the total.
+
+## Rules that must always hold
+1. An item counts exactly once toward every category above it, however many paths lead there, and
+   toward no other.
+2. A category's own items plus its children's totals, less its overlap, equal its total.
+3. An exclusive total has just the items that can't be reached without going through the category.
+4. The explanation of an overlap names what was repeated and where, and adds up to that overlap.
+5. A loop of categories is refused and named, and a hierarchy without one is never refused as a loop.
+6. The display tree leaves nothing out, expands each shared branch once, and points to that place
+   from every other.
+7. A figure is exact, or else the input is refused. Nothing is wrapped, rounded or dropped.
