@@ -1,0 +1,85 @@
+import rollup { Category, Item, Problem, Rollup }
+import ./samples { category, chain, item }
+
+fn refusal(categories: [Category], items: [Item] = []) -> Problem? {
+  _ = Rollup.new(categories, items) catch problem { return problem }
+  none
+}
+
+fn message(categories: [Category], items: [Item] = []) -> Text? {
+  refusal(categories, items).map(problem => "{problem}")
+}
+
+test "a loop is named, without the categories that only lead into it" {
+  categories = [
+    category("mugs", ["gifts"]),
+    category("gifts", ["store", "sale"]),
+    category("sale", ["winter"]),
+    category("winter", ["gifts"]),
+    category("store"),
+  ]
+
+  expect refusal(categories) == :category_loop(["gifts", "sale", "winter"])
+  expect message(categories)
+    == "the categories form a loop: 'gifts' is under 'sale' is under 'winter' is under 'gifts'"
+}
+
+test "a category under itself is a loop" {
+  expect refusal([category("a", ["a"])]) == :category_loop(["a"])
+}
+
+test "a very long loop is named in full" {
+  var categories = chain(50_000)
+  categories[0].parents = ["c49999"]
+  expect refusal(categories) is some(:category_loop(names)) and names.size == 50_000
+}
+
+// Takes away categories that have no parents left, for as long as there are any.
+fn has_loop(categories: [Category]) -> Bool {
+  var left = copy categories
+  for _ in categories {
+    names = left.map(each => each.name)
+    left.retain(each => each.parents.any(parent => names.has(parent)))
+  }
+
+  not left.is_empty()
+}
+
+test "four categories are refused exactly when they have a loop, however they're linked" {
+  set_time_limit(120s)
+  names: List<Text> = ["a", "b", "c", "d"]
+  for links in 0..1 << 16 {
+    var categories = names.map(name => category(name))
+    for bit in 0..16 {
+      if ((links >> bit) & 1) == 1 { categories[bit / 4].parents.push(names[bit % 4]) }
+    }
+
+    problem = refusal(categories)
+    expect (problem is not none) == has_loop(categories)
+    if problem is none { continue }
+
+    some(:category_loop(ring)) = problem else panic("only a loop can be wrong here")
+    expect not ring.is_empty() and Set.of(ring).size == ring.size
+    for at, name in ring {
+      next = ring[(at + 1) % ring.size]
+      expect categories.any(each => each.name == name and each.parents.has(next))
+    }
+  }
+}
+
+test "a name that's used twice is refused" {
+  expect message([category("a"), category("a")]) == "there are two categories named 'a'"
+  expect message([category("a"), category("b")], [item("mug", 5, ["a"]), item("mug", 5, ["b"])])
+    == "there are two items named 'mug'"
+}
+
+test "a category that doesn't exist is refused" {
+  expect message([category("a", ["A"])]) == "the category 'a' is under 'A', which isn't a category"
+  expect message([category("a")], [item("mug", 5, ["a", ""])])
+    == "the item 'mug' is under '', which isn't a category"
+}
+
+test "input that has only one meaning is accepted" {
+  expect refusal([]) is none
+  expect refusal([category("b", ["a", "a"]), category("a")], [item("a", 1, ["b", "b"])]) is none
+}
