@@ -4,12 +4,21 @@
 pub module
 
 import ./core/hierarchy { Hierarchy }
+import ./core/shape { top }
+import ./core/sums { Sums }
 
 // A category with no parents is at the top level. Its parents may come later in the list.
 pub data Category { name: Text, parents: List<Text> = [] }
 
 // An item that's in no category counts only toward the whole hierarchy.
 pub data Item { name: Text, amount: Int, categories: List<Text> }
+
+pub data Figures {
+  // Every item under the category, counted once.
+  total: Int,
+  // The items that belong to it alone: every path to them from the top goes through this category.
+  exclusive: Int,
+}
 
 pub type Problem =
   // Each of these categories is under the next, and the last is under the first.
@@ -20,6 +29,8 @@ pub type Problem =
   | unknown_category(item: Text, category: Text)
   // There are more than 2^30 categories, or links between them.
   | too_many_categories
+  // One of this category's figures doesn't fit in an Int. It's none for the whole hierarchy's.
+  | overflow(category: Text?)
 
 Problem is Shown {
   fn text(self) -> Text {
@@ -35,13 +46,42 @@ Problem is Shown {
       :unknown_category(item, category) =>
         "the item '{item}' is under '{category}', which isn't a category"
       :too_many_categories => "there are more than 2^30 categories, or links between them"
+      :overflow(some(name)) => "the amounts under '{name}' add up to more than 64 bits can hold"
+      :overflow(none) => "the amounts in the hierarchy add up to more than 64 bits can hold"
     }
   }
 }
 
 // A hierarchy that has been checked and totaled. It doesn't change once it's made.
-pub type Rollup { hierarchy: Hierarchy }
+pub type Rollup { hierarchy: Hierarchy, by_number: List<Figures> }
 
 pub fn Rollup.new(categories: [Category], items: [Item]) -> Rollup fails Problem {
-  Rollup { hierarchy: Hierarchy.new(categories, items) }
+  hierarchy = Hierarchy.new(categories, items)
+  sums = Sums.new(hierarchy.shape)
+  var by_number = List<Figures>()
+
+  // Children come first, so that an overflow names the lowest category that has one.
+  for category, name in reverse hierarchy.names {
+    figures =
+      figures_of(sums, category) else fail :overflow(if category == top { none } else { name })
+    by_number.push(figures)
+  }
+
+  by_number.reverse()
+  Rollup { hierarchy, by_number }
+}
+
+// Returns none if there's no such category.
+pub fn Rollup.figures(self, category: Str) -> Figures? {
+  @by_number[try @hierarchy.numbers.get(category)]
+}
+
+// The figures of the whole hierarchy, as if it were one more category above the top-level ones.
+pub fn Rollup.whole(self) -> Figures { @by_number[top] }
+
+fn figures_of(sums: Sums, category: Size) -> Figures? {
+  Figures {
+    total: try Int.of(sums.total(category)),
+    exclusive: try Int.of(sums.exclusive[category]),
+  }
 }

@@ -1,5 +1,6 @@
 // Hierarchies that several test files use.
-import rollup { Category, Item }
+import random
+import rollup { Category, Item, Rollup }
 
 pub fn category(name: Str, parents: List<Text> = []) -> Category { Category { name, parents } }
 
@@ -10,4 +11,75 @@ pub fn item(name: Str, amount: Int, categories: List<Text>) -> Item {
 // Returns `size` categories from c0 down, each under the one before.
 pub fn chain(size: Size) -> List<Category> {
   List.filled_by(size, n => category("c{n}", if n == 0 { [] } else { ["c{n - 1}"] }))
+}
+
+// The mugs are a shared branch, the apron is a shared item, and the garden is a plain tree.
+pub fn shop() -> Rollup {
+  categories = [
+    category("store"),
+    category("gifts", ["store"]),
+    category("kitchen", ["store"]),
+    category("mugs", ["gifts", "kitchen"]),
+    category("garden", ["store"]),
+  ]
+
+  items = [
+    item("gift card", 1, ["store"]),
+    item("candle", 20, ["gifts"]),
+    item("pan", 300, ["kitchen"]),
+    item("apron", 4000, ["gifts", "kitchen"]),
+    item("blue mug", 50_000, ["mugs"]),
+    item("spade", 600_000, ["garden"]),
+  ]
+
+  Rollup.new(categories, items)
+}
+
+// What a test generates. Each pick chooses a parent from the categories that came earlier.
+pub data Sketch { parent_picks: List<List<u8>>, item_picks: List<(i32, List<u8>)>, seed: u8 }
+
+pub data Sample { categories: List<Category>, items: List<Item> }
+
+// Returns a hierarchy with no loop, in shuffled order. The seed also limits how many parents
+// anything has, since plain branches would otherwise be rare.
+pub fn Sketch.sample(self) -> Sample {
+  most_parents = 1 + Int(@seed) % 4
+  var categories = List<Category>(), items = List<Item>()
+  for n, picks in @parent_picks.first_items(20) {
+    categories.push(category("c{n}", picked(categories, picks.first_items(most_parents))))
+  }
+
+  for n, (amount, picks) in @item_picks.first_items(20) {
+    items.push(item("i{n}", amount, picked(categories, picks.first_items(most_parents))))
+  }
+
+  var rng = random.new(@seed)
+  rng.shuffle(edit categories)
+  Sample { categories, items }
+}
+
+fn picked(categories: [Category], picks: [u8]) -> List<Text> {
+  if categories.is_empty() { return [] }
+  picks.map(pick => categories[Int(pick) % categories.size].name)
+}
+
+// Returns one of the 1,024 ways to link five categories without a loop. There's an item for every
+// set of them, whose amount is a different power of two, so a sum shows just which items it has.
+pub fn small_world(links: Size) -> Sample {
+  var categories = List<Category>(), links_left = links
+  for n in 0..5 {
+    categories.push(category("c{n}", names_in(links_left % (1 << n))))
+    links_left >>= n
+  }
+
+  Sample { categories, items: List.filled_by(32, set => item("i{set}", 1 << set, names_in(set))) }
+}
+
+fn names_in(set: Int) -> List<Text> {
+  var names = List<Text>()
+  for n in 0..5 {
+    if ((set >> n) & 1) == 1 { names.push("c{n}") }
+  }
+
+  names
 }

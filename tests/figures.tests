@@ -1,0 +1,71 @@
+import rollup { Category, Item, Rollup }
+import ./model
+import ./samples { Sample, Sketch, category, chain, item, shop, small_world }
+
+test "a product under both gifts and kitchen counts once in each, and once in the store" {
+  totals = shop()
+  expect totals.figures("gifts")?.total == 54_020
+  expect totals.figures("kitchen")?.total == 54_300
+  expect totals.figures("store")?.total == 654_321
+  expect totals.figures("attic") is none and totals.figures("") is none
+}
+
+test "an exclusive total leaves out what can be reached another way" {
+  totals = shop()
+  expect totals.figures("gifts")?.exclusive == 20
+  expect totals.figures("mugs")?.exclusive == 50_000
+  expect totals.figures("store")?.exclusive == 654_321
+}
+
+test "the whole counts each item once, even one that's in no category" {
+  items = [item("both", 1, ["a", "b"]), item("unfiled", 20, [])]
+  totals = Rollup.new([category("a"), category("b")], items)
+  expect totals.whole().total == 21 and totals.figures("a")?.total == 1
+  expect Rollup.new([], []).whole().total == 0
+}
+
+fn expect_model_agrees(sample: Sample) {
+  totals = Rollup.new(sample.categories, sample.items)
+  for each in sample.categories {
+    figures = totals.figures(each.name) else panic("every category has figures")
+    expect figures.total == model.total(sample, each.name)
+    expect figures.exclusive == model.exclusive(sample, each.name)
+  }
+
+  whole = totals.whole()
+  expect whole.total == sample.items.sum(each => each.amount) and whole.exclusive == whole.total
+}
+
+test "the figures are the model's" (sketch: Sketch) { expect_model_agrees(sketch.sample()) }
+
+test "the figures are the model's for every hierarchy of five categories" {
+  for links in 0..1024 { expect_model_agrees(small_world(links)) }
+}
+
+test "an item counts once, with 2^200 paths to it" {
+  var categories: List<Category> = [category("left 0"), category("right 0")]
+  for n in 1..=200 {
+    above: List<Text> = ["left {n - 1}", "right {n - 1}"]
+    categories.extend([category("left {n}", above), category("right {n}", above)])
+  }
+
+  totals = Rollup.new(categories, [item("coin", 7, ["left 200"])])
+  expect totals.figures("left 0")?.total == 7 and totals.whole().total == 7
+}
+
+test "depth is no problem" {
+  totals = Rollup.new(chain(50_000), [item("coin", 7, ["c49999", "c1"])])
+  expect totals.figures("c0")?.total == 7 and totals.figures("c2")?.exclusive == 0
+}
+
+test "a total that doesn't fit is refused, whatever it passes through on the way" {
+  most = Int.max_value()
+  var items: List<Item> = [item("a", most, ["c1"]), item("b", 1, ["c1"])]
+  expect Rollup.new(chain(2), items) fails :overflow(some("c1"))
+
+  items.push(item("refund", -1, ["c1"]))
+  expect Rollup.new(chain(2), items).whole().total == most
+
+  items.push(item("unfiled", 1, []))
+  expect Rollup.new(chain(2), items) fails :overflow(none)
+}

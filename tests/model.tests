@@ -1,0 +1,42 @@
+// A slow, plain version of the rules, which works on names and calls nothing of the package's.
+import rollup { Item }
+import ./samples { Sample }
+
+// Returns the categories that can be reached by going down from `starts`, but not into `avoided`.
+fn reached(sample: Sample, starts: [Text], avoided: Str? = none) -> List<Text> {
+  var found = starts.filter(name => name != avoided), at = 0
+  while at < found.size {
+    for child in children_of(sample, found[at]) {
+      if child != avoided { found.push_unique(child) }
+    }
+
+    at += 1
+  }
+
+  found
+}
+
+pub fn top_level(sample: Sample) -> List<Text> {
+  sample.categories.filter(each => each.parents.is_empty()).map(each => each.name)
+}
+
+pub fn children_of(sample: Sample, name: Str) -> List<Text> {
+  sample.categories.filter(each => each.parents.has(name)).map(each => each.name)
+}
+
+pub fn items_under(sample: Sample, name: Str) -> List<Item> {
+  below = reached(sample, [name])
+  sample.items.filter(item => item.categories.any(each => below.has(each)))
+}
+
+pub fn total(sample: Sample, name: Str) -> Int {
+  items_under(sample, name).sum(item => item.amount)
+}
+
+// The items that couldn't be reached from the top any more, if this category were closed off.
+pub fn exclusive(sample: Sample, name: Str) -> Int {
+  still_open = reached(sample, top_level(sample), name)
+  items_under(sample, name)
+    .filter(item => not item.categories.any(each => still_open.has(each)))
+    .sum(item => item.amount)
+}
