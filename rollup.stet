@@ -3,9 +3,9 @@
 
 pub module
 
+import ./core/figures { figures_of }
 import ./core/hierarchy { Hierarchy }
 import ./core/shape { top }
-import ./core/sums { Sums }
 
 // A category with no parents is at the top level. Its parents may come later in the list.
 pub data Category { name: Text, parents: List<Text> = [] }
@@ -13,11 +13,18 @@ pub data Category { name: Text, parents: List<Text> = [] }
 // An item that's in no category counts only toward the whole hierarchy.
 pub data Item { name: Text, amount: Int, categories: List<Text> }
 
+// What's reported about a category. `own + children - overlap` is always `total`.
 pub data Figures {
   // Every item under the category, counted once.
   total: Int,
   // The items that belong to it alone: every path to them from the top goes through this category.
   exclusive: Int,
+  // The items that are filed directly under it.
+  own: Int,
+  // The sum of its children's totals.
+  children: Int,
+  // What `own + children` counts too often. An item that's in three children is here twice.
+  overlap: Int,
 }
 
 pub type Problem =
@@ -57,17 +64,10 @@ pub type Rollup { hierarchy: Hierarchy, by_number: List<Figures> }
 
 pub fn Rollup.new(categories: [Category], items: [Item]) -> Rollup fails Problem {
   hierarchy = Hierarchy.new(categories, items)
-  sums = Sums.new(hierarchy.shape)
-  var by_number = List<Figures>()
-
-  // Children come first, so that an overflow names the lowest category that has one.
-  for category, name in reverse hierarchy.names {
-    figures =
-      figures_of(sums, category) else fail :overflow(if category == top { none } else { name })
-    by_number.push(figures)
+  by_number = figures_of(hierarchy.shape) catch e {
+    fail :overflow(if e.category == top { none } else { hierarchy.names[e.category] })
   }
 
-  by_number.reverse()
   Rollup { hierarchy, by_number }
 }
 
@@ -78,10 +78,3 @@ pub fn Rollup.figures(self, category: Str) -> Figures? {
 
 // The figures of the whole hierarchy, as if it were one more category above the top-level ones.
 pub fn Rollup.whole(self) -> Figures { @by_number[top] }
-
-fn figures_of(sums: Sums, category: Size) -> Figures? {
-  Figures {
-    total: try Int.of(sums.total(category)),
-    exclusive: try Int.of(sums.exclusive[category]),
-  }
-}

@@ -39,6 +39,10 @@ fn Sums.pass_up(edit self, shape: Shape, parents: [Size], amount: i128) {
   }
 
   paths = climb(shape, parents)
-  for category in paths.passed { @shared[category] += amount }
+  add_to_each(edit @shared, paths.passed, amount)
   @exclusive[paths.meeting] += amount
+}
+
+pub fn add_to_each(edit sums: List<i128>, categories: [Size], amount: i128) {
+  for category in categories { sums[category] += amount }
 }

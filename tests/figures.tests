@@ -1,4 +1,4 @@
-import rollup { Category, Item, Rollup }
+import rollup { Category, Figures, Item, Rollup }
 import ./model
 import ./samples { Sample, Sketch, category, chain, item, shop, small_world }
 
@@ -17,6 +17,19 @@ test "an exclusive total leaves out what can be reached another way" {
   expect totals.figures("store")?.exclusive == 654_321
 }
 
+test "the overlap is what adding up the children counts too often" {
+  totals = shop()
+  expect totals.figures("store")
+    == Figures { total: 654_321, exclusive: 654_321, own: 1, children: 708_320, overlap: 54_000 }
+  expect totals.figures("gifts")
+    == Figures { total: 54_020, exclusive: 20, own: 4020, children: 50_000, overlap: 0 }
+}
+
+test "an item that's filed under a category and under its child overlaps" {
+  expect Rollup.new(chain(2), [item("coin", 7, ["c0", "c1"])]).figures("c0")
+    == Figures { total: 7, exclusive: 7, own: 7, children: 7, overlap: 7 }
+}
+
 test "the whole counts each item once, even one that's in no category" {
   items = [item("both", 1, ["a", "b"]), item("unfiled", 20, [])]
   totals = Rollup.new([category("a"), category("b")], items)
@@ -30,10 +43,22 @@ fn expect_model_agrees(sample: Sample) {
     figures = totals.figures(each.name) else panic("every category has figures")
     expect figures.total == model.total(sample, each.name)
     expect figures.exclusive == model.exclusive(sample, each.name)
+    expect figures.own == model.own(sample, each.name)
+    expect figures.children == sum_of_totals(sample, model.children_of(sample, each.name))
+    expect figures.overlap == model.overlap(sample, each.name)
+    expect figures.own + figures.children - figures.overlap == figures.total
   }
 
   whole = totals.whole()
   expect whole.total == sample.items.sum(each => each.amount) and whole.exclusive == whole.total
+  expect whole.own
+    == sample.items.filter(each => each.categories.is_empty()).sum(each => each.amount)
+  expect whole.children == sum_of_totals(sample, model.top_level(sample))
+  expect whole.own + whole.children - whole.overlap == whole.total
+}
+
+fn sum_of_totals(sample: Sample, names: [Text]) -> Int {
+  names.sum(name => model.total(sample, name))
 }
 
 test "the figures are the model's" (sketch: Sketch) { expect_model_agrees(sketch.sample()) }
@@ -68,4 +93,11 @@ test "a total that doesn't fit is refused, whatever it passes through on the way
 
   items.push(item("unfiled", 1, []))
   expect Rollup.new(chain(2), items) fails :overflow(none)
+}
+
+test "children whose totals add up to too much are refused, even if the total fits" {
+  categories = [category("store"), category("a", ["store"]), category("b", ["store"])]
+  expect Rollup.new(categories, [item("huge", Int.min_value(), ["a", "b"])]) fails :overflow(
+    some("store")
+  )
 }

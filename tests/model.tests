@@ -40,3 +40,16 @@ pub fn exclusive(sample: Sample, name: Str) -> Int {
     .filter(item => not item.categories.any(each => still_open.has(each)))
     .sum(item => item.amount)
 }
+
+pub fn own(sample: Sample, name: Str) -> Int {
+  sample.items.filter(item => item.categories.has(name)).sum(item => item.amount)
+}
+
+// Counts the repeats one item at a time, and doesn't subtract any totals.
+pub fn overlap(sample: Sample, name: Str) -> Int {
+  branches = children_of(sample, name).map(child => items_under(sample, child))
+  items_under(sample, name).sum(item => {
+    times = Int(item.categories.has(name)) + branches.count(branch => branch.has(item))
+    (times - 1) * item.amount
+  })
+}
