@@ -3,9 +3,13 @@
 
 pub module
 
+part repeats
+
+import graph
+import ./core/climb { climb }
 import ./core/figures { figures_of }
 import ./core/hierarchy { Hierarchy }
-import ./core/shape { top }
+import ./core/shape { Shape, top }
 
 // A category with no parents is at the top level. Its parents may come later in the list.
 pub data Category { name: Text, parents: List<Text> = [] }

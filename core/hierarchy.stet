@@ -12,6 +12,9 @@ pub type Hierarchy {
   pub readonly names: List<Text>,
   // An item's number is its position in the caller's list.
   pub readonly item_names: List<Text>,
+  // What's directly under each category, in the order that it was given.
+  pub readonly children: List<List<Size>>,
+  pub readonly items: List<List<Size>>,
 }
 
 pub fn Hierarchy.new(categories: [Category], items: [Item]) -> Hierarchy fails Problem {
@@ -25,7 +28,14 @@ pub fn Hierarchy.new(categories: [Category], items: [Item]) -> Hierarchy fails P
   }
 
   shape = Shape { parents, items: file_items(items, numbers) }
-  Hierarchy { shape, numbers, names, item_names: items.map(item => item.name) }
+  Hierarchy {
+    shape,
+    numbers,
+    names,
+    item_names: items.map(item => item.name),
+    children: children_by_category(shape, numbers.values()),
+    items: items_by_category(shape),
+  }
 }
 
 // Returns the positions of the categories, with each one after those of its parents.
@@ -75,4 +85,22 @@ fn distinct_or_top(take parents: List<Size>) -> List<Size> {
   parents.sort()
   parents.dedup()
   parents
+}
+
+fn children_by_category(shape: Shape, given_order: [Size]) -> List<List<Size>> {
+  var children = List.filled(shape.parents.size, List<Size>())
+  for child in given_order {
+    for parent in shape.parents[child] { children[parent].push(child) }
+  }
+
+  children
+}
+
+fn items_by_category(shape: Shape) -> List<List<Size>> {
+  var items = List.filled(shape.parents.size, List<Size>())
+  for number, item in shape.items {
+    for category in item.categories { items[category].push(number) }
+  }
+
+  items
 }

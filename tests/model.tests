@@ -24,6 +24,10 @@ pub fn children_of(sample: Sample, name: Str) -> List<Text> {
   sample.categories.filter(each => each.parents.has(name)).map(each => each.name)
 }
 
+pub fn is_within(sample: Sample, name: Str, ancestor: Str) -> Bool {
+  reached(sample, [ancestor]).has(name)
+}
+
 pub fn items_under(sample: Sample, name: Str) -> List<Item> {
   below = reached(sample, [name])
   sample.items.filter(item => item.categories.any(each => below.has(each)))

@@ -1,0 +1,84 @@
+import rollup { Member, Repeat, Rollup }
+import ./model
+import ./samples { Sample, Sketch, category, chain, item, shop, small_world }
+
+fn explanation(totals: Rollup, name: Str) -> List<Text> {
+  repeats = totals.explain(name) else panic("the category exists")
+  repeats.map(repeat => "{repeat}")
+}
+
+test "the store's overlap is the mugs and the apron, largest first" {
+  totals = shop()
+  expect explanation(totals, "store") == [
+    "the category 'mugs' (50,000) is counted 2 times: through 'gifts', 'kitchen'",
+    "the item 'apron' (4,000) is counted 2 times: through 'gifts', 'kitchen'",
+  ]
+  expect explanation(totals, "gifts").is_empty() and totals.explain_whole().is_empty()
+  expect totals.explain("attic") is none
+}
+
+test "an item that's filed directly and under a child is a repeat" {
+  totals = Rollup.new(chain(3), [item("coin", 7, ["c0", "c2"]), item("free", 0, ["c0", "c2"])])
+  expect explanation(totals, "c0")
+    == ["the item 'coin' (7) is counted 2 times: directly and through 'c1'"]
+}
+
+test "repeats that cancel out are still named, even if their excess is too large for an Int" {
+  names: List<Text> = ["a", "b", "c"]
+  items = [item("sale", Int.max_value(), names), item("refund", -Int.max_value(), names)]
+  totals = Rollup.new(names.map(name => category(name)), items)
+  excess = i128(Int.max_value()) * 2
+  expect totals.whole().overlap == 0
+  expect totals.explain_whole().map(repeat => repeat.excess()) == [excess, -excess]
+}
+
+// Checks one repeat against the model, for a category with these children.
+fn expect_true(sample: Sample, repeat: Repeat, children: [Text]) {
+  match repeat.member {
+    :category(name) => {
+      expect repeat.amount == model.exclusive(sample, name) and not repeat.is_own
+      expect repeat.through
+        == children.filter(child => model.is_within(sample, name, child)).sorted()
+    }
+    :item(name) => {
+      repeated = sample.items.first_where(each => each.name == name) else panic("it's an item")
+      expect repeat.amount == repeated.amount
+      expect repeat.through
+        == children.filter(child => model.items_under(sample, child).has(repeated)).sorted()
+    }
+  }
+
+  expect repeat.times() >= 2
+}
+
+fn expect_explains(sample: Sample, repeats: [Repeat], children: [Text], overlap: Int) {
+  for repeat in repeats { expect_true(sample, repeat, children) }
+  expect repeats.sum(repeat => Int(repeat.excess())) == overlap
+  expect Set<Member>.of(repeats.map(repeat => repeat.member)).size == repeats.size
+  expect repeats.map(repeat => -Int(repeat.excess()).abs()).is_sorted()
+}
+
+fn expect_model_agrees(sample: Sample) {
+  totals = Rollup.new(sample.categories, sample.items)
+  for each in sample.categories {
+    repeats = totals.explain(each.name) else panic("every category has an explanation")
+    children = model.children_of(sample, each.name)
+    expect_explains(sample, repeats, children, model.overlap(sample, each.name))
+    for repeat in repeats {
+      :item(name) = repeat.member else continue
+      expect repeat.is_own
+        == sample.items.any(own => own.name == name and own.categories.has(each.name))
+    }
+  }
+
+  expect_explains(sample, totals.explain_whole(), model.top_level(sample), totals.whole().overlap)
+}
+
+test "every repeat is real, and they add up to the overlap" (sketch: Sketch) {
+  expect_model_agrees(sketch.sample())
+}
+
+test "the same holds for every hierarchy of five categories" {
+  set_time_limit(120s)
+  for links in 0..1024 { expect_model_agrees(small_world(links)) }
+}
