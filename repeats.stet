@@ -2,8 +2,6 @@
 
 part of rollup
 
-pub type Member = category(Text) | item(Text)
-
 // Something that's counted more than once in a category's own items and its children's totals.
 pub data Repeat {
   member: Member,

@@ -3,7 +3,7 @@
 
 pub module
 
-part repeats
+part display, repeats
 
 import graph
 import ./core/climb { climb }
@@ -16,6 +16,9 @@ pub data Category { name: Text, parents: List<Text> = [] }
 
 // An item that's in no category counts only toward the whole hierarchy.
 pub data Item { name: Text, amount: Int, categories: List<Text> }
+
+// A category or an item, by name. A category and an item may have the same one.
+pub type Member = category(Text) | item(Text)
 
 // What's reported about a category. `own + children - overlap` is always `total`.
 pub data Figures {

@@ -1,0 +1,67 @@
+import rollup { Item, Member, Rollup, Row }
+import ./model
+import ./samples { Sample, Sketch, chain, shop, small_world }
+
+test "the mugs are expanded under gifts, and pointed to from the kitchen" {
+  expect shop().tree(with_items: false) == [
+    Row { member: :category("store"), amount: 654_321, depth: 0, parent: none, shown_at: none },
+    Row { member: :category("gifts"), amount: 54_020, depth: 1, parent: 0, shown_at: none },
+    Row { member: :category("mugs"), amount: 50_000, depth: 2, parent: 1, shown_at: none },
+    Row { member: :category("kitchen"), amount: 54_300, depth: 1, parent: 0, shown_at: none },
+    Row { member: :category("mugs"), amount: 50_000, depth: 2, parent: 3, shown_at: 2 },
+    Row { member: :category("garden"), amount: 600_000, depth: 1, parent: 0, shown_at: none },
+  ]
+}
+
+test "a tree can be empty, or very deep" {
+  expect Rollup.new([], []).tree().is_empty()
+  expect Rollup.new(chain(50_000), []).tree().last()?.depth == 49_999
+}
+
+// The model: walks down from each of `members`, and stops at any that already has a row.
+fn add_rows(edit rows: List<Row>, sample: Sample, members: [Member], parent: Size?, depth: Size) {
+  for member in members {
+    shown_at: Size? = rows.find_where(row => row.member == member)
+    rows.push(Row { member, amount: amount_of(sample, member), depth, parent, shown_at })
+    if shown_at is none and member is :category(name) {
+      items = sample.items.filter(item => item.categories.has(name))
+      under = members_of(items, model.children_of(sample, name))
+      add_rows(edit rows, sample, under, rows.size - 1, depth + 1)
+    }
+  }
+}
+
+fn members_of(items: [Item], categories: [Text]) -> List<Member> {
+  items.map(item => Member.item(item.name)) + categories.map(name => Member.category(name))
+}
+
+fn amount_of(sample: Sample, member: Member) -> Int {
+  match member {
+    :category(name) => model.total(sample, name)
+    :item(name) => sample.items.filter(item => item.name == name).sum(item => item.amount)
+  }
+}
+
+fn expect_model_agrees(sample: Sample) {
+  totals = Rollup.new(sample.categories, sample.items)
+  rows = totals.tree()
+  unfiled = sample.items.filter(item => item.categories.is_empty())
+  var expected = List<Row>()
+  add_rows(edit expected, sample, members_of(unfiled, model.top_level(sample)), none, 0)
+  expect rows == expected
+
+  // Nothing is left out, and nothing is shown in full twice.
+  in_full = rows.filter(row => row.shown_at is none).map(row => row.member)
+  everything = members_of(sample.items, sample.categories.map(each => each.name))
+  expect in_full.size == everything.size and everything.all(member => in_full.has(member))
+
+  expect totals.tree(with_items: false).map(row => (row.member, row.depth))
+    == rows.filter(row => row.member is :category(_)).map(row => (row.member, row.depth))
+}
+
+test "the tree is the model's" (sketch: Sketch) { expect_model_agrees(sketch.sample()) }
+
+test "the tree is the model's for every hierarchy of five categories" {
+  set_time_limit(120s)
+  for links in 0..1024 { expect_model_agrees(small_world(links)) }
+}
