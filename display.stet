@@ -59,3 +59,33 @@ fn Rollup.row(self, placement: Placement, shown_at: Size?) -> Row {
 
   Row { member, amount, depth: placement.depth, parent: placement.parent, shown_at }
 }
+
+// Returns the display tree as a plain-text table, whose last line is for the whole hierarchy.
+pub fn Rollup.tree_text(self, with_items: Bool = true) -> Text {
+  rows = @tree(with_items)
+  var lines: List<List<Text>> = [["total", "exclusive", "overlap"]]
+  for row in rows { lines.push(@cells(row, rows)) }
+  lines.push(figure_cells(@whole()) + ["(everything)"])
+  unicode.format_table(lines, [:right, :right, :right, :left])
+}
+
+fn Rollup.cells(self, row: Row, rows: [Row]) -> List<Text> {
+  label = "  ".repeat(row.depth) + match row.member {
+    :category(name) => name
+    :item(name) => "- {name}"
+  }
+
+  if row.shown_at is some(position) {
+    parent = rows[position].parent else panic("what's at the top level has no other place")
+    return [row.amount.with_commas(), "", "", "{label} (see under {rows[parent].member.name()})"]
+  }
+
+  match row.member {
+    :category(name) => figure_cells(@by_number[@hierarchy.numbers[name]]) + [label]
+    :item(_) => [row.amount.with_commas(), "", "", label]
+  }
+}
+
+fn figure_cells(figures: Figures) -> List<Text> {
+  [figures.total, figures.exclusive, figures.overlap].map(amount => amount.with_commas())
+}

@@ -6,6 +6,7 @@ pub module
 part display, repeats
 
 import graph
+import unicode
 import ./core/climb { climb }
 import ./core/figures { figures_of }
 import ./core/hierarchy { Hierarchy }
@@ -19,6 +20,12 @@ pub data Item { name: Text, amount: Int, categories: List<Text> }
 
 // A category or an item, by name. A category and an item may have the same one.
 pub type Member = category(Text) | item(Text)
+
+pub fn Member.name(self) -> Str {
+  match self {
+    :category(name) | :item(name) => name
+  }
+}
 
 // What's reported about a category. `own + children - overlap` is always `total`.
 pub data Figures {

@@ -1,6 +1,6 @@
 import rollup { Item, Member, Rollup, Row }
 import ./model
-import ./samples { Sample, Sketch, chain, shop, small_world }
+import ./samples { Sample, Sketch, category, chain, shop, small_world }
 
 test "the mugs are expanded under gifts, and pointed to from the kitchen" {
   expect shop().tree(with_items: false) == [
@@ -64,4 +64,29 @@ test "the tree is the model's" (sketch: Sketch) { expect_model_agrees(sketch.sam
 test "the tree is the model's for every hierarchy of five categories" {
   set_time_limit(120s)
   for links in 0..1024 { expect_model_agrees(small_world(links)) }
+}
+
+test "the text has each category's figures once, and says where to find a shared branch" {
+  expect shop().tree_text() == """
+      total  exclusive  overlap
+    654,321    654,321   54,000  store
+          1                        - gift card
+     54,020         20        0    gifts
+         20                          - candle
+      4,000                          - apron
+     50,000     50,000        0      mugs
+     50,000                            - blue mug
+     54,300        300        0    kitchen
+        300                          - pan
+      4,000                          - apron (see under gifts)
+     50,000                          mugs (see under gifts)
+    600,000    600,000        0    garden
+    600,000                          - spade
+    654,321    654,321        0  (everything)
+
+    """
+}
+
+test "a name can't add a line to the text" {
+  expect Rollup.new([category("a\nb")], []).tree_text().lines().size == 3
 }
