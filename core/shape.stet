@@ -16,3 +16,42 @@ pub data Shape { parents: List<List<Size>>, items: List<FiledItem> }
 pub fn are_some_before(categories: [Size], limit: Int) -> Bool {
   not categories.is_empty() and categories.all(category => category < limit)
 }
+
+// The claims are written in terms of these definitions, which are never compiled.
+
+// Whether some path leads up from `category` to `ancestor`, which may be the category itself.
+pub spec fn Shape.is_within(self, category: Int, ancestor: Int) -> Bool {
+  decreases max(category, 0)
+
+  claim if result { ancestor <= category }
+
+  if category == ancestor { return true }
+  top < category < @parents.size
+    and any parent in @parents[category] { @is_within(parent, ancestor) }
+}
+
+// Whether every path from `category` up to the top goes through `ancestor`.
+pub spec fn Shape.is_only_within(self, category: Int, ancestor: Int) -> Bool {
+  decreases max(category, 0)
+
+  claim if result { ancestor <= category }
+
+  if category == ancestor { return true }
+  top < category < @parents.size
+    and every parent in @parents[category] { @is_only_within(parent, ancestor) }
+}
+
+// The same two questions, for something that's filed under `parents`.
+pub spec fn Shape.is_under(self, parents: [Size], ancestor: Int) -> Bool {
+  any parent in parents { @is_within(parent, ancestor) }
+}
+
+pub spec fn Shape.is_only_under(self, parents: [Size], ancestor: Int) -> Bool {
+  every parent in parents { @is_only_within(parent, ancestor) }
+}
+
+pub spec fn are_distinct(categories: [Size]) -> Bool {
+  every j in 0..categories.size {
+    every i in 0..j { categories[i] != categories[j] }
+  }
+}
