@@ -55,3 +55,13 @@ pub spec fn are_distinct(categories: [Size]) -> Bool {
     every i in 0..j { categories[i] != categories[j] }
   }
 }
+
+// The items under a category, each taken once from the list of items.
+pub spec fn Shape.total_of(self, items: [FiledItem], category: Int) -> Int {
+  items.sum(item => if @is_under(item.categories, category) { item.amount } else { 0 })
+}
+
+// The items that can't be reached from the top without going through a category.
+pub spec fn Shape.exclusive_of(self, items: [FiledItem], category: Int) -> Int {
+  items.sum(item => if @is_only_under(item.categories, category) { item.amount } else { 0 })
+}

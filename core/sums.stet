@@ -5,8 +5,10 @@
 // shared part. It's tracked separately in the categories that its paths go through, and where they
 // meet again it rejoins the plain sum.
 
+part proofs/sums
+
 import ./climb { climb }
-import ./shape { Shape }
+import ./shape { Shape, are_distinct, are_some_before }
 
 // A category's total is the sum of its two entries. They're wider than an amount, so that the order
 // in which large amounts are added doesn't matter.
@@ -18,12 +20,45 @@ pub data Sums {
 }
 
 pub fn Sums.new(shape: Shape) -> Sums {
-  zeros = List.filled(shape.parents.size, i128(0))
+  claim result.fits(shape)
+  claim every category in 0..shape.parents.size {
+    result.exclusive[category] + result.shared[category] == shape.total_of(shape.items, category)
+      and result.exclusive[category] == shape.exclusive_of(shape.items, category)
+  }
+
+  size = shape.parents.size
+  zeros = List.filled(size, i128(0))
   var sums = Sums { exclusive: zeros, shared: zeros }
-  for item in shape.items { sums.pass_up(shape, item.categories, item.amount) }
+  prove every each in 0..size {
+    sums.final_total(shape, size, each) == 0 and sums.final_exclusive(shape, size, each) == 0
+  } by {
+    nothing_is_due(shape, sums.exclusive, size, each)
+  }
+
+  for at, item in shape.items {
+    invariant sums.fits(shape)
+    invariant every each in 0..size {
+      sums.final_total(shape, size, each) == shape.total_of(shape.items[..at], each)
+    }
+
+    invariant every each in 0..size {
+      sums.final_exclusive(shape, size, each) == shape.exclusive_of(shape.items[..at], each)
+    }
+
+    sums.pass_up(shape, item.categories, item.amount)
+  }
 
   // Children come first, so each category has its whole exclusive sum by the time it's passed up.
-  for category in reverse 1..shape.parents.size {
+  for category in reverse 1..size {
+    invariant sums.fits(shape)
+    invariant every each in 0..size {
+      sums.final_total(shape, category, each) == shape.total_of(shape.items, each)
+    }
+
+    invariant every each in 0..size {
+      sums.final_exclusive(shape, category, each) == shape.exclusive_of(shape.items, each)
+    }
+
     sums.pass_up(shape, shape.parents[category], sums.exclusive[category])
   }
 
@@ -32,17 +67,54 @@ pub fn Sums.new(shape: Shape) -> Sums {
 
 pub fn Sums.total(self, category: Size) -> i128 { @exclusive[category] + @shared[category] }
 
+pub spec fn Sums.fits(self, shape: Shape) -> Bool {
+  @exclusive.size == shape.parents.size and @shared.size == shape.parents.size
+}
+
 fn Sums.pass_up(edit self, shape: Shape, parents: [Size], amount: i128) {
-  if parents.size == 1 {
-    @exclusive[parents[0]] += amount
-    return
+  proved require @fits(shape) and are_some_before(parents, shape.parents.size)
+  claim @fits(shape)
+  claim every limit in 0..=shape.parents.size {
+    if are_some_before(parents, limit) {
+      every category in 0..shape.parents.size {
+        @final_total(shape, limit, category) - (old self).final_total(shape, limit, category)
+            == (if shape.is_under(parents, category) { amount } else { 0 })
+          and @final_exclusive(shape, limit, category)
+              - (old self).final_exclusive(shape, limit, category)
+            == (if shape.is_only_under(parents, category) { amount } else { 0 })
+      }
+    }
   }
 
-  paths = climb(shape, parents)
-  add_to_each(edit @shared, paths.passed, amount)
-  @exclusive[paths.meeting] += amount
+  var meeting = parents[0]
+  if parents.size > 1 {
+    paths = climb(shape, parents)
+    add_to_each(edit @shared, paths.passed, amount)
+    meeting = paths.meeting
+  }
+
+  @exclusive[meeting] += amount
+  prove every limit in 0..=shape.parents.size {
+    every category in 0..shape.parents.size {
+      due_to_total(shape, @exclusive, limit, category)
+            - due_to_total(shape, old @exclusive, limit, category)
+          == (if meeting < limit and shape.is_within(meeting, category) { amount } else { 0 })
+        and due_to_exclusive(shape, @exclusive, limit, category)
+            - due_to_exclusive(shape, old @exclusive, limit, category)
+          == (if meeting < limit and shape.is_only_within(meeting, category) { amount } else { 0 })
+    }
+  } by {
+    add_to_held(shape, old @exclusive, @exclusive, meeting, limit, category)
+  }
 }
 
 pub fn add_to_each(edit sums: List<i128>, categories: [Size], amount: i128) {
+  claim sums.size == old sums.size
+  claim if are_distinct(categories) {
+    every category in 0..sums.size {
+      sums[category] == (old sums)[category] + if categories.has(category) { amount } else { 0 }
+    }
+  }
+
   for category in categories { sums[category] += amount }
 }
