@@ -8,7 +8,7 @@ part display, repeats
 import graph
 import unicode
 import ./core/climb { climb }
-import ./core/figures { figures_of }
+import ./core/figures { are_right, figures_of, is_right }
 import ./core/hierarchy { Hierarchy }
 import ./core/shape { Shape, top }
 
@@ -75,6 +75,7 @@ Problem is Shown {
 
 // A hierarchy that has been checked and totaled. It doesn't change once it's made.
 pub type Rollup { hierarchy: Hierarchy, by_number: List<Figures> }
+  claim are_right(@by_number, @hierarchy.shape)
 
 pub fn Rollup.new(categories: [Category], items: [Item]) -> Rollup fails Problem {
   hierarchy = Hierarchy.new(categories, items)
@@ -87,8 +88,17 @@ pub fn Rollup.new(categories: [Category], items: [Item]) -> Rollup fails Problem
 
 // Returns none if there's no such category.
 pub fn Rollup.figures(self, category: Str) -> Figures? {
+  claim (result is not none) == @hierarchy.numbers.has(category)
+  claim if result is some(figures) {
+    is_right(figures, @hierarchy.shape, @hierarchy.numbers[category])
+  }
+
   @by_number[try @hierarchy.numbers.get(category)]
 }
 
 // The figures of the whole hierarchy, as if it were one more category above the top-level ones.
-pub fn Rollup.whole(self) -> Figures { @by_number[top] }
+pub fn Rollup.whole(self) -> Figures {
+  claim is_right(result, @hierarchy.shape, top)
+
+  @by_number[top]
+}

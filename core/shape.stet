@@ -10,11 +10,21 @@ pub data FiledItem { amount: Int, categories: List<Size> }
 pub data Shape { parents: List<List<Size>>, items: List<FiledItem> }
   where parents.size > top and parents[top].is_empty(),
     every category in 1..parents.size { are_some_before(parents[category], category) },
-    every item in items { are_some_before(item.categories, parents.size) }
+    every item in items { are_some_before(item.categories, parents.size) },
+    every each in parents { is_rising(each) },
+    every item in items { is_rising(item.categories) }
 
 // Whether there's at least one category, and all have numbers less than `limit`.
 pub fn are_some_before(categories: [Size], limit: Int) -> Bool {
   not categories.is_empty() and categories.all(category => category < limit)
+}
+
+// A list of parents is kept in rising order, which is a quick way to check that none is there
+// twice.
+fn is_rising(categories: [Size]) -> Bool {
+  claim if result { are_distinct(categories) }
+
+  every at in 1..categories.size { categories[at - 1] < categories[at] }
 }
 
 // The claims are written in terms of these definitions, which are never compiled.
@@ -64,4 +74,16 @@ pub spec fn Shape.total_of(self, items: [FiledItem], category: Int) -> Int {
 // The items that can't be reached from the top without going through a category.
 pub spec fn Shape.exclusive_of(self, items: [FiledItem], category: Int) -> Int {
   items.sum(item => if @is_only_under(item.categories, category) { item.amount } else { 0 })
+}
+
+// The items that are filed directly under a category.
+pub spec fn own_of(items: [FiledItem], category: Size) -> Int {
+  items.sum(item => if item.categories.has(category) { item.amount } else { 0 })
+}
+
+// The sum of the totals of a category's children, among the first `limit` categories.
+pub spec fn Shape.children_of(self, category: Size, limit: Int) -> Int {
+  if limit <= 0 or limit > @parents.size { return 0 }
+  @children_of(category, limit - 1)
+    + if @parents[limit - 1].has(category) { @total_of(@items, limit - 1) } else { 0 }
 }

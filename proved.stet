@@ -1,0 +1,54 @@
+// What must never happen to a user's totals, stated without the rules for working them out. This
+// file is only here for its proofs, and the package's users can't import it.
+
+import ./core/shape { Shape, top }
+
+// Nothing is lost or made up: the whole hierarchy's total is the plain sum of the items.
+pub proof fn whole_has_every_item(shape: Shape) {
+  claim shape.total_of(shape.items, top) == shape.items.sum(item => item.amount)
+
+  prove every category in 0..shape.parents.size { shape.is_within(category, top) } by {
+    reaches_top(shape, category)
+  }
+
+  prove every item in shape.items { shape.is_within(item.categories[0], top) }
+}
+
+// Unless there are negative amounts, no category seems to hold more than there is.
+pub proof fn nothing_is_inflated(shape: Shape, category: Size) {
+  require every item in shape.items { item.amount >= 0 }
+  claim 0
+    <= shape.exclusive_of(shape.items, category)
+    <= shape.total_of(shape.items, category)
+    <= shape.items.sum(item => item.amount)
+
+  prove every each in 0..shape.parents.size {
+    if shape.is_only_within(each, category) { shape.is_within(each, category) }
+  } by {
+    only_within_is_within(shape, each, category)
+  }
+
+  prove every item in shape.items {
+    if shape.is_only_under(item.categories, category) {
+      shape.is_within(item.categories[0], category)
+    }
+  }
+}
+
+proof fn reaches_top(shape: Shape, category: Size) {
+  require category < shape.parents.size
+  decreases category
+  claim shape.is_within(category, top)
+
+  if category != top { reaches_top(shape, shape.parents[category][0]) }
+}
+
+proof fn only_within_is_within(shape: Shape, category: Size, ancestor: Size) {
+  require category < shape.parents.size
+  decreases category
+  claim if shape.is_only_within(category, ancestor) { shape.is_within(category, ancestor) }
+
+  if category != top {
+    only_within_is_within(shape, shape.parents[category][0], ancestor)
+  }
+}
