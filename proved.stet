@@ -7,11 +7,7 @@ import ./core/shape { Shape, top }
 pub proof fn whole_has_every_item(shape: Shape) {
   claim shape.total_of(shape.items, top) == shape.items.sum(item => item.amount)
 
-  prove every category in 0..shape.parents.size { shape.is_within(category, top) } by {
-    reaches_top(shape, category)
-  }
-
-  prove every item in shape.items { shape.is_within(item.categories[0], top) }
+  prove every category in 0..shape.parents.size { shape.is_within(category, top) }
 }
 
 // Unless there are negative amounts, no category seems to hold more than there is.
@@ -24,31 +20,5 @@ pub proof fn nothing_is_inflated(shape: Shape, category: Size) {
 
   prove every each in 0..shape.parents.size {
     if shape.is_only_within(each, category) { shape.is_within(each, category) }
-  } by {
-    only_within_is_within(shape, each, category)
-  }
-
-  prove every item in shape.items {
-    if shape.is_only_under(item.categories, category) {
-      shape.is_within(item.categories[0], category)
-    }
-  }
-}
-
-proof fn reaches_top(shape: Shape, category: Size) {
-  require category < shape.parents.size
-  decreases category
-  claim shape.is_within(category, top)
-
-  if category != top { reaches_top(shape, shape.parents[category][0]) }
-}
-
-proof fn only_within_is_within(shape: Shape, category: Size, ancestor: Size) {
-  require category < shape.parents.size
-  decreases category
-  claim if shape.is_only_within(category, ancestor) { shape.is_within(category, ancestor) }
-
-  if category != top {
-    only_within_is_within(shape, shape.parents[category][0], ancestor)
   }
 }

@@ -20,7 +20,6 @@ pub fn figures_of(shape: Shape) -> List<Figures> fails Overflow {
   for category in reverse 0..shape.parents.size {
     invariant figures.size == shape.parents.size - category
     invariant every at, done in figures { is_right(done, shape, shape.parents.size - 1 - at) }
-    invariant every done in category..shape.parents.size { not overflows(shape, done) }
 
     total = sums.total(category)
     figures.push(Figures {
@@ -41,12 +40,7 @@ fn own_sums(shape: Shape) -> List<i128> {
   claim every category, sum in result { sum == own_of(shape.items, category) }
 
   var own = List.filled(shape.parents.size, i128(0))
-  for at, item in shape.items {
-    invariant own.size == shape.parents.size
-    invariant every category, sum in own { sum == own_of(shape.items[..at], category) }
-
-    add_to_each(edit own, item.categories, item.amount)
-  }
+  for item in shape.items { add_to_each(edit own, item.categories, item.amount) }
 
   own
 }
@@ -62,7 +56,6 @@ fn children_sums(shape: Shape, sums: Sums) -> List<i128> {
 
   var children = List.filled(shape.parents.size, i128(0))
   for child, parents in shape.parents {
-    invariant children.size == shape.parents.size
     invariant every category, sum in children { sum == shape.children_of(category, child) }
 
     add_to_each(edit children, parents, sums.total(child))

@@ -19,6 +19,8 @@ pub type Hierarchy {
 
 pub fn Hierarchy.new(categories: [Category], items: [Item]) -> Hierarchy fails Problem {
   var numbers = Map<Text, Size>(), names: List<Text> = [""], parents: List<List<Size>> = [[]]
+
+  // This fixes the order of the keys. Each gets its real number below, before a child looks it up.
   for category in categories { numbers[category.name] = top }
   for position in parents_first(categories) {
     category = categories[position]

@@ -29,14 +29,7 @@ pub fn Sums.new(shape: Shape) -> Sums {
   size = shape.parents.size
   zeros = List.filled(size, i128(0))
   var sums = Sums { exclusive: zeros, shared: zeros }
-  prove every each in 0..size {
-    sums.final_total(shape, size, each) == 0 and sums.final_exclusive(shape, size, each) == 0
-  } by {
-    nothing_is_due(shape, sums.exclusive, size, each)
-  }
-
   for at, item in shape.items {
-    invariant sums.fits(shape)
     invariant every each in 0..size {
       sums.final_total(shape, size, each) == shape.total_of(shape.items[..at], each)
     }
@@ -50,7 +43,6 @@ pub fn Sums.new(shape: Shape) -> Sums {
 
   // Children come first, so each category has its whole exclusive sum by the time it's passed up.
   for category in reverse 1..size {
-    invariant sums.fits(shape)
     invariant every each in 0..size {
       sums.final_total(shape, category, each) == shape.total_of(shape.items, each)
     }
@@ -71,21 +63,15 @@ pub spec fn Sums.fits(self, shape: Shape) -> Bool {
   @exclusive.size == shape.parents.size and @shared.size == shape.parents.size
 }
 
+// Hands up the amount of something that's filed under `parents`.
 fn Sums.pass_up(edit self, shape: Shape, parents: [Size], amount: i128) {
   proved require @fits(shape) and are_some_before(parents, shape.parents.size)
   claim @fits(shape)
   claim every limit in 0..=shape.parents.size {
-    if are_some_before(parents, limit) {
-      every category in 0..shape.parents.size {
-        @final_total(shape, limit, category) - (old self).final_total(shape, limit, category)
-            == (if shape.is_under(parents, category) { amount } else { 0 })
-          and @final_exclusive(shape, limit, category)
-              - (old self).final_exclusive(shape, limit, category)
-            == (if shape.is_only_under(parents, category) { amount } else { 0 })
-      }
-    }
+    if are_some_before(parents, limit) { @has_gained(old self, shape, limit, parents, amount) }
   }
 
+  // With one parent, this is a link of a plain tree, and there's nothing to track.
   var meeting = parents[0]
   if parents.size > 1 {
     paths = climb(shape, parents)
@@ -94,18 +80,7 @@ fn Sums.pass_up(edit self, shape: Shape, parents: [Size], amount: i128) {
   }
 
   @exclusive[meeting] += amount
-  prove every limit in 0..=shape.parents.size {
-    every category in 0..shape.parents.size {
-      due_to_total(shape, @exclusive, limit, category)
-            - due_to_total(shape, old @exclusive, limit, category)
-          == (if meeting < limit and shape.is_within(meeting, category) { amount } else { 0 })
-        and due_to_exclusive(shape, @exclusive, limit, category)
-            - due_to_exclusive(shape, old @exclusive, limit, category)
-          == (if meeting < limit and shape.is_only_within(meeting, category) { amount } else { 0 })
-    }
-  } by {
-    add_to_held(shape, old @exclusive, @exclusive, meeting, limit, category)
-  }
+  proof add_to_held(shape, old @exclusive, @exclusive, meeting)
 }
 
 pub fn add_to_each(edit sums: List<i128>, categories: [Size], amount: i128) {

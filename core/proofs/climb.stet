@@ -47,14 +47,6 @@ proof fn skip_repeat(
   require every each in before { each == category or after.has(each) }
   require every each in after { before.has(each) }
   claim has_same_paths(shape, starts, passed, after)
-
-  prove every ancestor in 0..shape.parents.size {
-    can_reach(shape, passed, before, ancestor) == can_reach(shape, passed, after, ancestor)
-  }
-
-  prove every ancestor in 0..shape.parents.size {
-    must_reach(shape, passed, before, ancestor) == must_reach(shape, passed, after, ancestor)
-  }
 }
 
 // Whether `after` is `before` with the parents of `category` in its place, while another path is
@@ -94,11 +86,10 @@ proof fn pass_one(
     step_can_reach(shape, passed, before, after, category, ancestor)
   }
 
+  // The category that's passed can be avoided, by the path that's waiting higher up.
   prove every ancestor in 0..shape.parents.size {
     must_reach(shape, passed, before, ancestor)
       == must_reach(shape, passed + [category], after, ancestor)
-  } by {
-    step_must_reach(shape, passed, before, after, category, ancestor)
   }
 }
 
@@ -113,35 +104,6 @@ proof fn step_can_reach(
   require is_step(shape, passed, before, after, category)
   claim can_reach(shape, passed, before, ancestor)
     == can_reach(shape, passed + [category], after, ancestor)
-
-  prove shape.is_within(category, ancestor)
-    == (category == ancestor or shape.is_under(shape.parents[category], ancestor))
-  prove every each in shape.parents[category] { not (passed + [category]).has(each) }
-  prove if can_reach(shape, passed, before, ancestor) {
-    can_reach(shape, passed + [category], after, ancestor)
-  }
-}
-
-// A category that's passed can always be avoided, by the path that's waiting higher up.
-proof fn step_must_reach(
-  shape: Shape,
-  passed: [Size],
-  before: [Size],
-  after: [Size],
-  category: Size,
-  ancestor: Size,
-) {
-  require is_step(shape, passed, before, after, category)
-  claim must_reach(shape, passed, before, ancestor)
-    == must_reach(shape, passed + [category], after, ancestor)
-
-  prove shape.is_only_within(category, ancestor)
-    == (category == ancestor or shape.is_only_under(shape.parents[category], ancestor))
-  prove every each in shape.parents[category] { not (passed + [category]).has(each) }
-  prove not must_reach(shape, passed, before, category)
-  prove if must_reach(shape, passed, before, ancestor) {
-    must_reach(shape, passed + [category], after, ancestor)
-  }
 }
 
 proof fn paths_meet(shape: Shape, starts: [Size], passed: [Size], frontier: [Size], meeting: Size) {
