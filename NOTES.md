@@ -17,3 +17,15 @@
 6. The display tree leaves nothing out, expands each shared branch once, and points to that place
    from every other.
 7. A figure is exact, or else the input is refused. Nothing is wrapped, rounded or dropped.
+
+## Other rules
+- Names are compared exactly, so case and spaces matter. An item may have the same name as a category.
+- Categories may be given in any order. Naming a parent twice is the same as naming it once.
+- An item that's in no category counts only toward the whole, and is shown at the top level.
+- If the input has several problems, one is reported. A loop that's named may not be the shortest.
+- More than 2^30 categories, or links between them, are refused, since `graph` holds no more.
+- An explanation lists a shared category with its exclusive total. What's under it and also filed
+  elsewhere has its own entry. A repeat whose amount is 0 is left out.
+- In the display tree, a category's items come before its children, each in the order they were given.
+- A row that points elsewhere still shows its amount, so that the children can be added up by eye.
+- In `tree_text`, a control character in a name is shown as U+FFFD.
