@@ -80,6 +80,8 @@ fn Sums.pass_up(edit self, shape: Shape, parents: [Size], amount: i128) {
   }
 
   @exclusive[meeting] += amount
+
+  // From the meeting upward, the amount travels with all else that the meeting holds.
   proof add_to_held(shape, old @exclusive, @exclusive, meeting)
 }
 

@@ -82,8 +82,6 @@ proof fn pass_one(
   prove every ancestor in 0..shape.parents.size {
     can_reach(shape, passed, before, ancestor)
       == can_reach(shape, passed + [category], after, ancestor)
-  } by {
-    step_can_reach(shape, passed, before, after, category, ancestor)
   }
 
   // The category that's passed can be avoided, by the path that's waiting higher up.
@@ -91,19 +89,6 @@ proof fn pass_one(
     must_reach(shape, passed, before, ancestor)
       == must_reach(shape, passed + [category], after, ancestor)
   }
-}
-
-proof fn step_can_reach(
-  shape: Shape,
-  passed: [Size],
-  before: [Size],
-  after: [Size],
-  category: Size,
-  ancestor: Size,
-) {
-  require is_step(shape, passed, before, after, category)
-  claim can_reach(shape, passed, before, ancestor)
-    == can_reach(shape, passed + [category], after, ancestor)
 }
 
 proof fn paths_meet(shape: Shape, starts: [Size], passed: [Size], frontier: [Size], meeting: Size) {
