@@ -1,6 +1,6 @@
 import rollup { Item, Member, Rollup, Row }
 import ./model
-import ./samples { Sample, Sketch, category, chain, shop, small_world }
+import ./samples { Sample, Sketch, category, chain, shop, small_world, wide_store }
 
 test "the mugs are expanded under gifts, and pointed to from the kitchen" {
   expect shop().tree(with_items: false) == [
@@ -65,6 +65,8 @@ test "the tree is the model's for every hierarchy of five categories" {
   set_time_limit(120s)
   for links in 0..1024 { expect_model_agrees(small_world(links)) }
 }
+
+test "the tree is the model's with very many parents" { expect_model_agrees(wide_store(40)) }
 
 test "the text has each category's figures once, and says where to find a shared branch" {
   expect shop().tree_text() == """

@@ -1,6 +1,6 @@
 import rollup { Member, Repeat, Rollup }
 import ./model
-import ./samples { Sample, Sketch, category, chain, item, shop, small_world }
+import ./samples { Sample, Sketch, category, chain, item, shop, small_world, wide_store }
 
 fn explanation(totals: Rollup, name: Str) -> List<Text> {
   repeats = totals.explain(name) else panic("the category exists")
@@ -82,3 +82,5 @@ test "the same holds for every hierarchy of five categories" {
   set_time_limit(120s)
   for links in 0..1024 { expect_model_agrees(small_world(links)) }
 }
+
+test "the same holds with very many parents" { expect_model_agrees(wide_store(40)) }

@@ -1,6 +1,8 @@
 import rollup { Category, Figures, Item, Rollup }
 import ./model
-import ./samples { Sample, Sketch, category, chain, item, shop, small_world }
+import ./samples {
+  Sample, Sketch, category, chain, item, shop, similar_names, small_world, wide_store,
+}
 
 test "a product under both gifts and kitchen counts once in each, and once in the store" {
   totals = shop()
@@ -65,6 +67,30 @@ test "the figures are the model's" (sketch: Sketch) { expect_model_agrees(sketch
 
 test "the figures are the model's for every hierarchy of five categories" {
   for links in 0..1024 { expect_model_agrees(small_world(links)) }
+}
+
+test "nothing is lost from any of its parents, however many it has" {
+  width = each(6, 300)
+  sample = wide_store(width)
+  totals = Rollup.new(sample.categories, sample.items)
+  for n in 0..width {
+    expect totals.figures("aisle {n}")
+      == Figures { total: 1001, exclusive: 0, own: 1, children: 1000, overlap: 0 }
+  }
+
+  expect totals.figures("store")?.total == 1001
+  expect totals.figures("store")?.overlap == 1001 * (width - 1)
+}
+
+test "names that differ at all are different categories and different items" {
+  names = similar_names()
+  items = List.filled_by(names.size, n => item(names[n], 1 << n, [names[n]]))
+  totals = Rollup.new(names.map(name => category(name)), items)
+  for n, name in names {
+    expect totals.figures(name)?.total == 1 << n
+    expect totals.tree()[2 * n].member == :category(name)
+    expect totals.tree()[2 * n + 1].member == :item(name)
+  }
 }
 
 test "an item counts once, with 2^200 paths to it" {

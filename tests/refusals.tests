@@ -1,5 +1,5 @@
 import rollup { Category, Item, Problem, Rollup }
-import ./samples { category, chain, item }
+import ./samples { category, chain, item, similar_names }
 
 fn refusal(categories: [Category], items: [Item] = []) -> Problem? {
   _ = Rollup.new(categories, items) catch problem { return problem }
@@ -77,6 +77,17 @@ test "a category that doesn't exist is refused" {
   expect message([category("a", ["A"])]) == "the category 'a' is under 'A', which isn't a category"
   expect message([category("a")], [item("mug", 5, ["a", ""])])
     == "the item 'mug' is under '', which isn't a category"
+}
+
+test "a name that's only similar to a category's isn't that category" {
+  for name in similar_names() {
+    others = similar_names().filter(other => other != name).map(other => category(other))
+    expect refusal(others + [category("a", [name])]) == :unknown_parent(category: "a", parent: name)
+    expect refusal(others, [item("a", 1, [name])]) == :unknown_category(item: "a", category: name)
+
+    totals = Rollup.new(others, [])
+    expect totals.figures(name) is none and totals.explain(name) is none
+  }
 }
 
 test "input that has only one meaning is accepted" {

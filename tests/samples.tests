@@ -13,6 +13,20 @@ pub fn chain(size: Size) -> List<Category> {
   List.filled_by(size, n => category("c{n}", if n == 0 { [] } else { ["c{n - 1}"] }))
 }
 
+// Returns a store with `width` aisles. The mugs and the apron are each in all of them.
+pub fn wide_store(width: Size) -> Sample {
+  aisles = List.filled_by(width, n => "aisle {n}")
+  var categories = aisles.map(name => category(name, ["store"]))
+  categories.extend([category("store"), category("mugs", aisles)])
+  Sample { categories, items: [item("apron", 1, aisles), item("blue mug", 1000, ["mugs"])] }
+}
+
+// Names that would be the same if they were trimmed, lowered, normalized or cut short.
+pub fn similar_names() -> List<Text> {
+  long = "mug".repeat(100)
+  ["mug", "mug ", " mug", "Mug", "mug\n", "", " ", "\u{e9}", "e\u{301}", "{long}1", "{long}2"]
+}
+
 // The mugs are a shared branch, the apron is a shared item, and the garden is a plain tree.
 pub fn shop() -> Rollup {
   categories = [
@@ -43,7 +57,7 @@ pub data Sample { categories: List<Category>, items: List<Item> }
 // Returns a hierarchy with no loop, in shuffled order. The seed also limits how many parents
 // anything has, since plain branches would otherwise be rare.
 pub fn Sketch.sample(self) -> Sample {
-  most_parents = 1 + Int(@seed) % 4
+  most_parents = [1, 2, 3, 4, 20][Int(@seed) % 5]
   var categories = List<Category>(), items = List<Item>()
   for n, picks in @parent_picks.first_items(20) {
     categories.push(category("c{n}", picked(categories, picks.first_items(most_parents))))
