@@ -37,7 +37,7 @@ fn members_of(items: [Item], categories: [Text]) -> List<Member> {
 
 fn amount_of(sample: Sample, member: Member) -> Int {
   match member {
-    :category(name) => model.total(sample, name)
+    :category(name) => Int(model.total(sample, name))
     :item(name) => sample.items.filter(item => item.name == name).sum(item => item.amount)
   }
 }

@@ -51,7 +51,7 @@ fn expect_true(sample: Sample, repeat: Repeat, children: [Text]) {
   expect repeat.times() >= 2
 }
 
-fn expect_explains(sample: Sample, repeats: [Repeat], children: [Text], overlap: Int) {
+fn expect_explains(sample: Sample, repeats: [Repeat], children: [Text], overlap: i128) {
   for repeat in repeats { expect_true(sample, repeat, children) }
   expect repeats.sum(repeat => Int(repeat.excess())) == overlap
   expect Set<Member>.of(repeats.map(repeat => repeat.member)).size == repeats.size

@@ -48,18 +48,19 @@ fn expect_model_agrees(sample: Sample) {
     expect figures.own == model.own(sample, each.name)
     expect figures.children == sum_of_totals(sample, model.children_of(sample, each.name))
     expect figures.overlap == model.overlap(sample, each.name)
-    expect figures.own + figures.children - figures.overlap == figures.total
+    expect i128(figures.own) + figures.children - figures.overlap == figures.total
   }
 
   whole = totals.whole()
-  expect whole.total == sample.items.sum(each => each.amount) and whole.exclusive == whole.total
-  expect whole.own
-    == sample.items.filter(each => each.categories.is_empty()).sum(each => each.amount)
+  expect whole.total == sum_of_amounts(sample.items) and whole.exclusive == whole.total
+  expect whole.own == sum_of_amounts(sample.items.filter(each => each.categories.is_empty()))
   expect whole.children == sum_of_totals(sample, model.top_level(sample))
-  expect whole.own + whole.children - whole.overlap == whole.total
+  expect i128(whole.own) + whole.children - whole.overlap == whole.total
 }
 
-fn sum_of_totals(sample: Sample, names: [Text]) -> Int {
+fn sum_of_amounts(items: [Item]) -> i128 { items.sum(each => i128(each.amount)) }
+
+fn sum_of_totals(sample: Sample, names: [Text]) -> i128 {
   names.sum(name => model.total(sample, name))
 }
 
@@ -126,4 +127,48 @@ test "children whose totals add up to too much are refused, even if the total fi
   expect Rollup.new(categories, [item("huge", Int.min_value(), ["a", "b"])]) fails :overflow(
     some("store")
   )
+}
+
+test "an overflow names its category, wherever that is" {
+  name = "c{each(0..8)}"
+  items = [item("a", Int.max_value(), [name]), item("b", 1, [name])]
+  expect Rollup.new(chain(8), items) fails :overflow(some(name))
+}
+
+fn figures_fit(sample: Sample, name: Str) -> Bool {
+  all_fit([
+    model.total(sample, name),
+    model.exclusive(sample, name),
+    model.own(sample, name),
+    sum_of_totals(sample, model.children_of(sample, name)),
+    model.overlap(sample, name),
+  ])
+}
+
+fn whole_fits(sample: Sample) -> Bool {
+  total = sum_of_amounts(sample.items)
+  own = sum_of_amounts(sample.items.filter(each => each.categories.is_empty()))
+  children = sum_of_totals(sample, model.top_level(sample))
+  all_fit([total, own, children, own + children - total])
+}
+
+fn all_fit(sums: [i128]) -> Bool { sums.all(sum => Int.of(sum) is not none) }
+
+test "huge amounts are exact, or else a lowest category that overflows is named" (sketch: Sketch) {
+  var sample = sketch.sample()
+  for edit each in sample.items { each.amount = each.amount % 4 * (Int.max_value() / 3) }
+  too_large = sample.categories.map(each => each.name).filter(name => not figures_fit(sample, name))
+
+  _ = Rollup.new(sample.categories, sample.items) catch problem {
+    :overflow(named) = problem else panic("only an overflow can be wrong here")
+    if named is some(name) {
+      expect too_large.filter(each => model.is_within(sample, each, name)) == [name]
+    } else {
+      expect too_large.is_empty() and not whole_fits(sample)
+    }
+
+    return
+  }
+
+  expect_model_agrees(sample)
 }

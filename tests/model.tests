@@ -1,4 +1,5 @@
 // A slow, plain version of the rules, which works on names and calls nothing of the package's.
+// Its sums are wider than an amount, so it knows the figures that the package has to refuse.
 import rollup { Item }
 import ./samples { Sample }
 
@@ -33,27 +34,27 @@ pub fn items_under(sample: Sample, name: Str) -> List<Item> {
   sample.items.filter(item => item.categories.any(each => below.has(each)))
 }
 
-pub fn total(sample: Sample, name: Str) -> Int {
-  items_under(sample, name).sum(item => item.amount)
+pub fn total(sample: Sample, name: Str) -> i128 {
+  items_under(sample, name).sum(item => i128(item.amount))
 }
 
 // The items that couldn't be reached from the top any more, if this category were closed off.
-pub fn exclusive(sample: Sample, name: Str) -> Int {
+pub fn exclusive(sample: Sample, name: Str) -> i128 {
   still_open = reached(sample, top_level(sample), name)
   items_under(sample, name)
     .filter(item => not item.categories.any(each => still_open.has(each)))
-    .sum(item => item.amount)
+    .sum(item => i128(item.amount))
 }
 
-pub fn own(sample: Sample, name: Str) -> Int {
-  sample.items.filter(item => item.categories.has(name)).sum(item => item.amount)
+pub fn own(sample: Sample, name: Str) -> i128 {
+  sample.items.filter(item => item.categories.has(name)).sum(item => i128(item.amount))
 }
 
 // Counts the repeats one item at a time, and doesn't subtract any totals.
-pub fn overlap(sample: Sample, name: Str) -> Int {
+pub fn overlap(sample: Sample, name: Str) -> i128 {
   branches = children_of(sample, name).map(child => items_under(sample, child))
   items_under(sample, name).sum(item => {
     times = Int(item.categories.has(name)) + branches.count(branch => branch.has(item))
-    (times - 1) * item.amount
+    (times - 1) * i128(item.amount)
   })
 }

@@ -90,6 +90,15 @@ test "a name that's only similar to a category's isn't that category" {
   }
 }
 
+test "a refusal for size says what's too large" {
+  expect message(chain(4), [item("a", Int.max_value(), ["c3"]), item("b", 1, ["c3"])])
+    == "the amounts under 'c3' add up to more than 64 bits can hold"
+  expect message([], [item("a", Int.min_value(), []), item("b", -1, [])])
+    == "the amounts in the hierarchy add up to more than 64 bits can hold"
+  expect "{Problem.too_many_categories}"
+    == "there are more than 2^30 categories, or links between them"
+}
+
 test "input that has only one meaning is accepted" {
   expect refusal([]) is none
   expect refusal([category("b", ["a", "a"]), category("a")], [item("a", 1, ["b", "b"])]) is none
