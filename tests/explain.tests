@@ -23,6 +23,13 @@ test "an item that's filed directly and under a child is a repeat" {
     == ["the item 'coin' (7) is counted 2 times: directly and through 'c1'"]
 }
 
+test "a shared category is left out if it's empty, or its items cancel out" {
+  categories = [category("a"), category("b"), category("both", ["a", "b"])]
+  items = [item("sale", 5, ["both"]), item("refund", -5, ["both"])]
+  expect Rollup.new(categories, []).explain_whole().is_empty()
+  expect Rollup.new(categories, items).explain_whole().is_empty()
+}
+
 test "repeats that cancel out are still named, even if their excess is too large for an Int" {
   names: List<Text> = ["a", "b", "c"]
   items = [item("sale", Int.max_value(), names), item("refund", -Int.max_value(), names)]
@@ -51,8 +58,36 @@ fn expect_true(sample: Sample, repeat: Repeat, children: [Text]) {
   expect repeat.times() >= 2
 }
 
-fn expect_explains(sample: Sample, repeats: [Repeat], children: [Text], overlap: i128) {
+// The model: what's counted more than once under `name`, or the whole if that's none. It leaves out
+// what has no amount, and what belongs to one lower category alone.
+fn repeated_members(sample: Sample, name: Str?, children: [Text]) -> Set<Member> {
+  branches = children.map(child => model.reached(sample, [child]))
+  open_without_each = model.reached(sample, children).map(each => model.open_without(sample, each))
+  var members = Set<Member>()
+  for each in sample.categories {
+    if branches.count(branch => branch.has(each.name)) > 1
+        and model.exclusive(sample, each.name) != 0
+        and open_without_each.all(open => each.parents.any(parent => open.has(parent))) {
+      members.add(:category(each.name))
+    }
+  }
+
+  for each in sample.items {
+    times = Int(each.categories.any(parent => parent == name))
+      + branches.count(branch => each.categories.any(parent => branch.has(parent)))
+    if times > 1
+        and each.amount != 0
+        and open_without_each.all(open => each.categories.any(parent => open.has(parent))) {
+      members.add(:item(each.name))
+    }
+  }
+
+  members
+}
+
+fn expect_explains(sample: Sample, name: Str?, repeats: [Repeat], children: [Text], overlap: i128) {
   for repeat in repeats { expect_true(sample, repeat, children) }
+  expect Set.of(repeats.map(repeat => repeat.member)) == repeated_members(sample, name, children)
   expect repeats.sum(repeat => Int(repeat.excess())) == overlap
   expect Set<Member>.of(repeats.map(repeat => repeat.member)).size == repeats.size
   expect repeats.map(repeat => -Int(repeat.excess()).abs()).is_sorted()
@@ -63,7 +98,7 @@ fn expect_model_agrees(sample: Sample) {
   for each in sample.categories {
     repeats = totals.explain(each.name) else panic("every category has an explanation")
     children = model.children_of(sample, each.name)
-    expect_explains(sample, repeats, children, model.overlap(sample, each.name))
+    expect_explains(sample, each.name, repeats, children, model.overlap(sample, each.name))
     for repeat in repeats {
       :item(name) = repeat.member else continue
       expect repeat.is_own
@@ -71,10 +106,16 @@ fn expect_model_agrees(sample: Sample) {
     }
   }
 
-  expect_explains(sample, totals.explain_whole(), model.top_level(sample), totals.whole().overlap)
+  expect_explains(
+    sample,
+    none,
+    totals.explain_whole(),
+    model.top_level(sample),
+    totals.whole().overlap,
+  )
 }
 
-test "every repeat is real, and they add up to the overlap" (sketch: Sketch) {
+test "the repeats are the model's, and they add up to the overlap" (sketch: Sketch) {
   expect_model_agrees(sketch.sample())
 }
 

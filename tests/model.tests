@@ -4,7 +4,7 @@ import rollup { Item }
 import ./samples { Sample }
 
 // Returns the categories that can be reached by going down from `starts`, but not into `avoided`.
-fn reached(sample: Sample, starts: [Text], avoided: Str? = none) -> List<Text> {
+pub fn reached(sample: Sample, starts: [Text], avoided: Str? = none) -> List<Text> {
   var found = starts.filter(name => name != avoided), at = 0
   while at < found.size {
     for child in children_of(sample, found[at]) {
@@ -40,10 +40,15 @@ pub fn total(sample: Sample, name: Str) -> i128 {
 
 // The items that couldn't be reached from the top any more, if this category were closed off.
 pub fn exclusive(sample: Sample, name: Str) -> i128 {
-  still_open = reached(sample, top_level(sample), name)
+  still_open = open_without(sample, name)
   items_under(sample, name)
     .filter(item => not item.categories.any(each => still_open.has(each)))
     .sum(item => i128(item.amount))
+}
+
+// The categories that could still be reached from the top, if this one were closed off.
+pub fn open_without(sample: Sample, name: Str) -> List<Text> {
+  reached(sample, top_level(sample), name)
 }
 
 pub fn own(sample: Sample, name: Str) -> i128 {
