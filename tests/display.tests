@@ -1,4 +1,5 @@
 import rollup { Item, Member, Rollup, Row }
+import unicode
 import ./model
 import ./samples { Sample, Sketch, category, chain, shop, small_world, wide_store }
 
@@ -19,14 +20,21 @@ test "a tree can be empty, or very deep" {
 }
 
 // The model: walks down from each of `members`, and stops at any that already has a row.
-fn add_rows(edit rows: List<Row>, sample: Sample, members: [Member], parent: Size?, depth: Size) {
+fn add_rows(
+  edit rows: List<Row>,
+  sample: Sample,
+  members: [Member],
+  parent: Size?,
+  depth: Size,
+  with_items: Bool = true,
+) {
   for member in members {
     shown_at: Size? = rows.find_where(row => row.member == member)
     rows.push(Row { member, amount: amount_of(sample, member), depth, parent, shown_at })
     if shown_at is none and member is :category(name) {
-      items = sample.items.filter(item => item.categories.has(name))
+      items = sample.items.filter(item => with_items and item.categories.has(name))
       under = members_of(items, model.children_of(sample, name))
-      add_rows(edit rows, sample, under, rows.size - 1, depth + 1)
+      add_rows(edit rows, sample, under, rows.size - 1, depth + 1, with_items)
     }
   }
 }
@@ -42,6 +50,35 @@ fn amount_of(sample: Sample, member: Member) -> Int {
   }
 }
 
+// The cells of a row's line of text. It finds the first appearance by name, and not by `shown_at`.
+fn cells_of(sample: Sample, rows: [Row], position: Size) -> List<Text> {
+  row = rows[position]
+  name = row.member.name()
+  label = "  ".repeat(row.depth) + (if row.member is :item(_) { "- " } else { "" }) + name
+  amount = row.amount.with_commas()
+  if rows[..position].first_where(earlier => earlier.member == row.member) is some(first) {
+    parent = first.parent else panic("only what has parents can appear twice")
+    return [amount, "", "", "{label} (see under {rows[parent].member.name()})"]
+  }
+
+  if row.member is :item(_) { return [amount, "", "", label] }
+  exclusive = Int(model.exclusive(sample, name))
+  overlap = Int(model.overlap(sample, name))
+  [amount, exclusive.with_commas(), overlap.with_commas(), label]
+}
+
+fn text_of(sample: Sample, rows: [Row]) -> Text {
+  total = sample.items.sum(item => item.amount)
+  overlap = sample.items.filter(item => item.categories.is_empty()).sum(item => item.amount)
+    + model.top_level(sample).sum(name => Int(model.total(sample, name)))
+    - total
+
+  var lines: List<List<Text>> = [["total", "exclusive", "overlap"]]
+  for position in 0..rows.size { lines.push(cells_of(sample, rows, position)) }
+  lines.push([total.with_commas(), total.with_commas(), overlap.with_commas(), "(everything)"])
+  unicode.format_table(lines, [:right, :right, :right, :left])
+}
+
 fn expect_model_agrees(sample: Sample) {
   totals = Rollup.new(sample.categories, sample.items)
   rows = totals.tree()
@@ -49,24 +86,35 @@ fn expect_model_agrees(sample: Sample) {
   var expected = List<Row>()
   add_rows(edit expected, sample, members_of(unfiled, model.top_level(sample)), none, 0)
   expect rows == expected
+  expect totals.tree_text() == text_of(sample, expected)
 
   // Nothing is left out, and nothing is shown in full twice.
   in_full = rows.filter(row => row.shown_at is none).map(row => row.member)
   everything = members_of(sample.items, sample.categories.map(each => each.name))
   expect in_full.size == everything.size and everything.all(member => in_full.has(member))
 
-  expect totals.tree(with_items: false).map(row => (row.member, row.depth))
+  outline = totals.tree(with_items: false)
+  expect outline.map(row => (row.member, row.depth))
     == rows.filter(row => row.member is :category(_)).map(row => (row.member, row.depth))
+
+  var expected_outline = List<Row>()
+  add_rows(edit expected_outline, sample, members_of([], model.top_level(sample)), none, 0, false)
+  expect outline == expected_outline
+  expect totals.tree_text(with_items: false) == text_of(sample, expected_outline)
 }
 
-test "the tree is the model's" (sketch: Sketch) { expect_model_agrees(sketch.sample()) }
+test "the tree and its text are the model's" (sketch: Sketch) {
+  expect_model_agrees(sketch.sample())
+}
 
-test "the tree is the model's for every hierarchy of five categories" {
+test "the tree and its text are the model's for every hierarchy of five categories" {
   set_time_limit(120s)
   for links in 0..1024 { expect_model_agrees(small_world(links)) }
 }
 
-test "the tree is the model's with very many parents" { expect_model_agrees(wide_store(40)) }
+test "the tree and its text are the model's with very many parents" {
+  expect_model_agrees(wide_store(40))
+}
 
 test "the text has each category's figures once, and says where to find a shared branch" {
   expect shop().tree_text() == """
@@ -84,6 +132,20 @@ test "the text has each category's figures once, and says where to find a shared
      50,000                          mugs (see under gifts)
     600,000    600,000        0    garden
     600,000                          - spade
+    654,321    654,321        0  (everything)
+
+    """
+}
+
+test "the text can leave out the items" {
+  expect shop().tree_text(with_items: false) == """
+      total  exclusive  overlap
+    654,321    654,321   54,000  store
+     54,020         20        0    gifts
+     50,000     50,000        0      mugs
+     54,300        300        0    kitchen
+     50,000                          mugs (see under gifts)
+    600,000    600,000        0    garden
     654,321    654,321        0  (everything)
 
     """
