@@ -2,6 +2,7 @@
 
 import graph
 import ../rollup { Category, Item, Problem }
+import ./order { parents_first }
 import ./shape { FiledItem, Shape, top }
 
 pub type Hierarchy {
@@ -22,7 +23,7 @@ pub fn Hierarchy.new(categories: [Category], items: [Item]) -> Hierarchy fails P
 
   // This fixes the order of the keys. Each gets its real number below, before a child looks it up.
   for category in categories { numbers[category.name] = top }
-  for position in parents_first(categories) {
+  for position in sorted_positions(categories) {
     category = categories[position]
     numbers[category.name] = names.size
     names.push(category.name)
@@ -41,7 +42,7 @@ pub fn Hierarchy.new(categories: [Category], items: [Item]) -> Hierarchy fails P
 }
 
 // Returns the positions of the categories, with each one after those of its parents.
-fn parents_first(categories: [Category]) -> List<u32> fails Problem {
+fn sorted_positions(categories: [Category]) -> List<Size> fails Problem {
   var positions = Map<Str, Int>(), links = List<(Int, Int)>()
   for position, category in categories {
     if positions.put(category.name, position) is not none {
@@ -58,8 +59,8 @@ fn parents_first(categories: [Category]) -> List<u32> fails Problem {
   }
 
   upward = graph.Graph.from_edges(categories.size, links) else fail :too_many_categories
-  upward.reverse_toposort() catch cycle {
-    fail :category_loop(cycle.nodes.map(position => categories[position].name))
+  parents_first(upward) catch found {
+    fail :category_loop(found.nodes.map(position => categories[position].name))
   }
 }
 
