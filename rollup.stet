@@ -9,6 +9,7 @@ import graph
 import unicode
 import ./core/climb { climb }
 import ./core/figures { are_right, figures_of, is_right }
+import ./core/given { has_flaw, has_good_names }
 import ./core/hierarchy { Hierarchy }
 import ./core/shape { Shape, top }
 
@@ -78,6 +79,13 @@ pub type Rollup { hierarchy: Hierarchy, by_number: List<Figures> }
   claim are_right(@by_number, @hierarchy.shape)
 
 pub fn Rollup.new(categories: [Category], items: [Item]) -> Rollup fails Problem {
+  // A refusal names something that's really wrong, and bad names are always refused.
+  claim if fails problem {
+    problem is :overflow(_) or has_flaw(categories, items, problem)
+  }
+
+  claim if succeeds { has_good_names(categories, items) }
+
   hierarchy = Hierarchy.new(categories, items)
   by_number = figures_of(hierarchy.shape) catch e {
     fail :overflow(if e.category == top { none } else { hierarchy.names[e.category] })

@@ -1,0 +1,65 @@
+// Why the numbers stand for the names that were given.
+
+part of hierarchy
+
+// Whether the map has the position of each of the first `count` categories, and nothing else.
+spec fn are_positions(positions: Map<Str, Int>, categories: [Category], count: Int) -> Bool {
+  count <= categories.size
+    and (every at in 0..count { positions.get(categories[at].name) == at })
+    and every name, at in positions { 0 <= at < count and categories[at].name == name }
+}
+
+spec fn is_real_link(categories: [Category], child: Int, parent: Int) -> Bool {
+  0 <= child < categories.size
+    and 0 <= parent < categories.size
+    and categories[child].parents.has(categories[parent].name)
+}
+
+spec fn are_real_links(categories: [Category], links: [(Int, Int)]) -> Bool {
+  every link in links { is_real_link(categories, link.0, link.1) }
+}
+
+// Whether the graph has an edge for each parent that was named, and no other.
+spec fn has_same_links(categories: [Category], upward: Graph) -> Bool {
+  upward.node_count == categories.size
+    and (every child in 0..categories.size {
+      every parent in upward.successors(child) { is_real_link(categories, child, parent) }
+    })
+    and every child, category in categories {
+      every name in category.parents {
+        any parent in upward.successors(child) {
+          parent < categories.size and categories[parent].name == name
+        }
+      }
+    }
+}
+
+// Whether `order` has each category's position once, after those of all its parents.
+spec fn is_sorted_order(categories: [Category], order: [Size]) -> Bool {
+  are_distinct(order)
+    and (every position in order { position < categories.size })
+    and (every position in 0..categories.size { order.has(position) })
+    and every at, position in order {
+      every name in categories[position].parents {
+        any earlier in 0..at { categories[order[earlier]].name == name }
+      }
+    }
+}
+
+spec fn has_keys(numbers: Map<Text, Size>, categories: [Category]) -> Bool {
+  (every category in categories { numbers.has(category.name) })
+    and every name, _ in numbers { has_category(categories, name) }
+}
+
+proof fn ring_is_loop(categories: [Category], upward: Graph, nodes: [Size], names: [Text]) {
+  require categories.all_distinct(category => category.name)
+  require has_same_links(categories, upward), is_ring(upward, nodes)
+  require names.size == nodes.size, every at, node in nodes { names[at] == categories[node].name }
+  claim is_loop(categories, names)
+}
+
+proof fn order_is_sorted(categories: [Category], upward: Graph, order: [Size]) {
+  require has_same_links(categories, upward), are_parents_first(upward, order)
+  require every position in 0..categories.size { order.has(position) }
+  claim is_sorted_order(categories, order)
+}
