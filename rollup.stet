@@ -9,7 +9,7 @@ import graph
 import unicode
 import ./core/climb { climb }
 import ./core/figures { are_right, figures_of, is_right }
-import ./core/given { has_flaw, has_good_names }
+import ./core/given { has_flaw, has_good_names, is_loop }
 import ./core/hierarchy { Hierarchy }
 import ./core/shape { Shape, top }
 
@@ -86,7 +86,16 @@ pub fn Rollup.new(categories: [Category], items: [Item]) -> Rollup fails Problem
 
   claim if succeeds { has_good_names(categories, items) }
 
+  // So is a loop.
+  claim if succeeds {
+    every names: List<Text> { not is_loop(categories, names) }
+  }
+
   hierarchy = Hierarchy.new(categories, items)
+  prove every names: List<Text> { not is_loop(categories, names) } by {
+    hierarchy.rules_out_loop(categories, items, names)
+  }
+
   by_number = figures_of(hierarchy.shape) catch e {
     fail :overflow(if e.category == top { none } else { hierarchy.names[e.category] })
   }

@@ -20,23 +20,62 @@ pub type Hierarchy {
   pub readonly children: List<List<Size>>,
   pub readonly items: List<List<Size>>,
 }
+  claim @names.size == @shape.parents.size and are_inverses(@numbers, @names)
+
+// Whether each category but the top has one name, and each name has one number.
+pub spec fn are_inverses(numbers: Map<Text, Size>, names: [Text]) -> Bool {
+  (every name, number in numbers { top < number < names.size and names[number] == name })
+    and every number in 1..names.size { numbers.get(names[number]) == number }
+}
+
+// Whether this has just the categories, items, amounts and links that the caller gave.
+pub spec fn Hierarchy.stands_for(self, categories: [Category], items: [Item]) -> Bool {
+  has_keys(@numbers, categories)
+    and (every category in categories {
+      are_numbers_of(@shape.parents[@numbers[category.name]], category.parents, @numbers)
+    })
+    and are_filed(@shape.items, items, @numbers)
+    and @item_names == items.map(item => item.name)
+}
+
+pub spec fn has_keys(numbers: Map<Text, Size>, categories: [Category]) -> Bool {
+  (every category in categories { numbers.has(category.name) })
+    and every name, _ in numbers { has_category(categories, name) }
+}
+
+// Whether `parents` has the number of each of these names and no other, or the top's if there are
+// none.
+pub spec fn are_numbers_of(parents: [Size], names: [Text], numbers: Map<Text, Size>) -> Bool {
+  if names.is_empty() { return parents == [top] }
+  (every name in names { numbers.get(name) is some(number) and parents.has(number) })
+    and every parent in parents {
+      any name in names { numbers.get(name) == parent }
+    }
+}
+
+pub spec fn are_filed(filed: [FiledItem], items: [Item], numbers: Map<Text, Size>) -> Bool {
+  filed.size == items.size and every at, item in items {
+    filed[at].amount == item.amount
+      and are_numbers_of(filed[at].categories, item.categories, numbers)
+  }
+}
 
 pub fn Hierarchy.new(categories: [Category], items: [Item]) -> Hierarchy fails Problem {
   claim if fails problem { has_flaw(categories, items, problem) }
-  claim if succeeds { has_good_names(categories, items) }
+  claim if succeeds {
+    has_good_names(categories, items) and result.stands_for(categories, items)
+  }
 
   order = sorted_positions(categories)
-  var numbers = Map<Text, Size>(), names: List<Text> = [""], parents: List<List<Size>> = [[]]
+  (numbers, names) = number_in_order(categories, order)
+  var parents: List<List<Size>> = [[]]
+  for done, position in order {
+    invariant parents.size == done + 1
+    invariant every at in 0..done {
+      are_numbers_of(parents[at + 1], categories[order[at]].parents, numbers)
+    }
 
-  // This fixes the order of the keys. Each gets its real number below, before a child looks it up.
-  for category in categories { numbers[category.name] = top }
-  for position in order {
-    invariant has_keys(numbers, categories)
-
-    category = categories[position]
-    numbers[category.name] = names.size
-    names.push(category.name)
-    parents.push(distinct_or_top(category.parents.map(parent => numbers[parent])))
+    parents.push(distinct_or_top(categories[position].parents.map(parent => numbers[parent])))
   }
 
   shape = Shape { parents, items: file_items(items, numbers) }
@@ -48,6 +87,31 @@ pub fn Hierarchy.new(categories: [Category], items: [Item]) -> Hierarchy fails P
     children: children_by_category(shape, numbers.values()),
     items: items_by_category(shape),
   }
+}
+
+// Numbers the categories from 1, in the order of these positions.
+fn number_in_order(categories: [Category], order: [Size]) -> (Map<Text, Size>, List<Text>) {
+  proved require categories.all_distinct(category => category.name)
+    and is_sorted_order(categories, order)
+  claim has_keys(result.0, categories) and are_inverses(result.0, result.1)
+  claim result.1.size == order.size + 1
+  claim every at, position in order { result.0.get(categories[position].name) == at + 1 }
+
+  var numbers = Map<Text, Size>(), names: List<Text> = [""]
+
+  // This fixes the order of the keys. Each gets its real number below.
+  for category in categories { numbers[category.name] = top }
+  for done, position in order {
+    invariant has_keys(numbers, categories) and names.size == done + 1
+    invariant every at in 0..done {
+      names[at + 1] == categories[order[at]].name and numbers.get(names[at + 1]) == at + 1
+    }
+
+    numbers[categories[position].name] = names.size
+    names.push(categories[position].name)
+  }
+
+  (numbers, names)
 }
 
 // Returns the positions of the categories, with each one after those of its parents.
@@ -133,14 +197,11 @@ fn file_items(items: [Item], numbers: Map<Text, Size>) -> List<FiledItem> fails 
   }
 
   claim if succeeds { items.all_distinct(item => item.name) }
-  claim if succeeds {
-    every item in items {
-      every name in item.categories { numbers.has(name) }
-    }
-  }
+  claim if succeeds { are_filed(result, items, numbers) }
 
   var names = Set<Str>(), filed = List<FiledItem>()
   for at, item in items {
+    invariant are_filed(filed, items[..at], numbers)
     invariant every earlier in 0..at { names.has(items[earlier].name) }
     invariant every name in names {
       any earlier in 0..at { items[earlier].name == name }
@@ -150,7 +211,10 @@ fn file_items(items: [Item], numbers: Map<Text, Size>) -> List<FiledItem> fails 
     if not names.add(item.name) { fail :duplicate_item(item.name) }
 
     var categories = List<Size>()
-    for name in item.categories {
+    for done, name in item.categories {
+      invariant categories.size == done
+      invariant every k in 0..done { numbers.get(item.categories[k]) == categories[k] }
+
       number = numbers.get(name) else fail :unknown_category(item: item.name, category: name)
       categories.push(number)
     }
@@ -163,6 +227,13 @@ fn file_items(items: [Item], numbers: Map<Text, Size>) -> List<FiledItem> fails 
 
 // Naming a parent twice means the same as naming it once.
 fn distinct_or_top(take parents: List<Size>) -> List<Size> {
+  claim if (old parents).is_empty() {
+    result == [top]
+  } else {
+    (every parent in old parents { result.has(parent) })
+      and every parent in result { (old parents).has(parent) }
+  }
+
   if parents.is_empty() { return [top] }
   parents.sort()
   parents.dedup()

@@ -46,11 +46,6 @@ spec fn is_sorted_order(categories: [Category], order: [Size]) -> Bool {
     }
 }
 
-spec fn has_keys(numbers: Map<Text, Size>, categories: [Category]) -> Bool {
-  (every category in categories { numbers.has(category.name) })
-    and every name, _ in numbers { has_category(categories, name) }
-}
-
 proof fn ring_is_loop(categories: [Category], upward: Graph, nodes: [Size], names: [Text]) {
   require categories.all_distinct(category => category.name)
   require has_same_links(categories, upward), is_ring(upward, nodes)
@@ -62,4 +57,16 @@ proof fn order_is_sorted(categories: [Category], upward: Graph, order: [Size]) {
   require has_same_links(categories, upward), are_parents_first(upward, order)
   require every position in 0..categories.size { order.has(position) }
   claim is_sorted_order(categories, order)
+}
+
+// Each step up leads to a lower number, so no path comes back to where it began.
+pub proof fn Hierarchy.rules_out_loop(self, categories: [Category], items: [Item], names: [Text]) {
+  require @stands_for(categories, items)
+  claim not is_loop(categories, names)
+
+  if is_loop(categories, names) {
+    prove every at in 0..names.size { @numbers.has(names[at]) }
+    prove every at in 1..names.size { @numbers[names[at]] < @numbers[names[at - 1]] }
+    prove every at in 0..names.size { @numbers[names[at]] <= @numbers[names[0]] }
+  }
 }
