@@ -9,8 +9,11 @@ import graph
 import unicode
 import ./core/climb { climb }
 import ./core/figures { are_right, figures_of, is_right }
-import ./core/given { has_flaw, has_good_names, is_loop }
+import ./core/given {
+  are_figures_of, has_category, has_flaw, has_good_names, is_loop, is_too_large,
+}
 import ./core/hierarchy { Hierarchy }
+import ./core/proofs/named { has_same_sums }
 import ./core/shape { Shape, top }
 
 // A category with no parents is at the top level. Its parents may come later in the list.
@@ -79,21 +82,45 @@ pub type Rollup { hierarchy: Hierarchy, by_number: List<Figures> }
   claim are_right(@by_number, @hierarchy.shape)
 
 pub fn Rollup.new(categories: [Category], items: [Item]) -> Rollup fails Problem {
-  // A refusal names something that's really wrong, and bad names are always refused.
-  claim if fails problem {
-    problem is :overflow(_) or has_flaw(categories, items, problem)
+  // Each category that was given has the right figures, and so does the whole. Nothing else has
+  // any.
+  claim if succeeds {
+    every category in categories {
+      result.figures(category.name) is some(figures)
+        and are_figures_of(figures, categories, items, category.name)
+    }
   }
 
-  claim if succeeds { has_good_names(categories, items) }
+  claim if succeeds { are_figures_of(result.whole(), categories, items, none) }
+  claim if succeeds {
+    every name: Text {
+      has_category(categories, name) or result.figures(name) is none
+    }
+  }
 
-  // So is a loop.
+  // Bad names and loops are always refused, and a refusal names something that's really wrong.
+  claim if succeeds { has_good_names(categories, items) }
   claim if succeeds {
     every names: List<Text> { not is_loop(categories, names) }
+  }
+
+  claim if fails problem {
+    if problem is :overflow(place) {
+      is_too_large(categories, items, place)
+    } else {
+      has_flaw(categories, items, problem)
+    }
   }
 
   hierarchy = Hierarchy.new(categories, items)
   prove every names: List<Text> { not is_loop(categories, names) } by {
     hierarchy.rules_out_loop(categories, items, names)
+  }
+
+  prove every number in 0..hierarchy.names.size {
+    has_same_sums(hierarchy, categories, items, number)
+  } by {
+    named.sums_agree(hierarchy, categories, items, number)
   }
 
   by_number = figures_of(hierarchy.shape) catch e {

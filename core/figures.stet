@@ -10,6 +10,9 @@ pub data Overflow { category: Size }
 pub fn figures_of(shape: Shape) -> List<Figures> fails Overflow {
   claim if succeeds { are_right(result, shape) }
   claim fails == any category in 0..shape.parents.size { overflows(shape, category) }
+  claim if fails e {
+    e.category < shape.parents.size and overflows(shape, e.category)
+  }
 
   sums = Sums.new(shape)
   own = own_sums(shape)
@@ -83,7 +86,7 @@ pub spec fn are_right(by_number: [Figures], shape: Shape) -> Bool {
 }
 
 // Whether one of a category's exact figures is outside an Int's range.
-spec fn overflows(shape: Shape, category: Size) -> Bool {
+pub spec fn overflows(shape: Shape, category: Size) -> Bool {
   total = shape.total_of(shape.items, category)
   own = own_of(shape.items, category)
   children = shape.children_of(category, shape.parents.size)
@@ -94,4 +97,4 @@ spec fn overflows(shape: Shape, category: Size) -> Bool {
     and fits(own + children - total))
 }
 
-spec fn fits(sum: Int) -> Bool { Int.min_value() <= sum <= Int.max_value() }
+pub spec fn fits(sum: Int) -> Bool { Int.min_value() <= sum <= Int.max_value() }

@@ -30,7 +30,8 @@ pub spec fn are_inverses(numbers: Map<Text, Size>, names: [Text]) -> Bool {
 
 // Whether this has just the categories, items, amounts and links that the caller gave.
 pub spec fn Hierarchy.stands_for(self, categories: [Category], items: [Item]) -> Bool {
-  has_keys(@numbers, categories)
+  @names.size == categories.size + 1
+    and has_keys(@numbers, categories)
     and (every category in categories {
       are_numbers_of(@shape.parents[@numbers[category.name]], category.parents, @numbers)
     })
@@ -67,6 +68,8 @@ pub fn Hierarchy.new(categories: [Category], items: [Item]) -> Hierarchy fails P
   }
 
   order = sorted_positions(categories)
+  proof pigeonhole_in_range(order, position => position, 0, categories.size)
+  proof pigeonhole(range_list(0, categories.size), position => position, order)
   (numbers, names) = number_in_order(categories, order)
   var parents: List<List<Size>> = [[]]
   for done, position in order {

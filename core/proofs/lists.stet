@@ -1,0 +1,32 @@
+// Facts about sums that std doesn't have.
+
+// A sum over some different numbers is a sum over all of them, with the rest left out.
+pub proof fn sum_over_range(numbers: [Int], limit: Int, f: fn(Int) -> Int, chosen: fn(Int) -> Int) {
+  require numbers.all_distinct(number => number), every number in numbers { 0 <= number < limit }
+  require every number in 0..limit {
+    chosen(number) == if numbers.has(number) { f(number) } else { 0 }
+  }
+
+  claim numbers.sum(f) == range_list(0, limit).sum(chosen)
+
+  sum_over_members(numbers, limit, f)
+  sum_same(range_list(0, limit), chosen, number => if numbers.has(number) { f(number) } else { 0 })
+}
+
+proof fn sum_over_members(numbers: [Int], limit: Int, f: fn(Int) -> Int) {
+  decreases numbers.size
+  require numbers.all_distinct(number => number), every number in numbers { 0 <= number < limit }
+  claim numbers.sum(f)
+    == range_list(0, limit).sum(number => if numbers.has(number) { f(number) } else { 0 })
+
+  if numbers.last() is some(last) {
+    rest = numbers[..numbers.size - 1]
+    sum_over_members(rest, limit, f)
+    sum_differs_at(
+      range_list(0, limit),
+      last,
+      number => if numbers.has(number) { f(number) } else { 0 },
+      number => if rest.has(number) { f(number) } else { 0 },
+    )
+  }
+}

@@ -1,0 +1,186 @@
+// Why the sums of the numbered hierarchy are those of the names that it stands for.
+
+import ../../rollup { Category, Item }
+import ../given {
+  can_reach, children_in, exclusive_in, is_directly_in, is_in, is_only_in, must_reach, own_in,
+  total_in,
+}
+import ../hierarchy { Hierarchy, are_numbers_of }
+import ../shape { Shape, own_of, top }
+import ./lists { sum_over_range }
+
+spec fn place_of(hierarchy: Hierarchy, number: Int) -> Text? {
+  if top < number < hierarchy.names.size { hierarchy.names[number] } else { none }
+}
+
+pub spec fn has_same_sums(
+  hierarchy: Hierarchy,
+  categories: [Category],
+  items: [Item],
+  number: Size,
+) -> Bool {
+  shape = hierarchy.shape
+  place = place_of(hierarchy, number)
+  shape.total_of(shape.items, number) == total_in(categories, items, place)
+    and shape.exclusive_of(shape.items, number) == exclusive_in(categories, items, place)
+    and own_of(shape.items, number) == own_in(items, place)
+    and shape.children_of(number, shape.parents.size) == children_in(categories, items, place)
+}
+
+pub proof fn sums_agree(hierarchy: Hierarchy, categories: [Category], items: [Item], number: Size) {
+  require hierarchy.stands_for(categories, items),
+    categories.all_distinct(category => category.name)
+  require number < hierarchy.names.size
+  claim has_same_sums(hierarchy, categories, items, number)
+
+  item_sums_agree(hierarchy, categories, items, number)
+  children_agree(hierarchy, categories, items, number)
+}
+
+// A path from a category has fewer links than its number, since each leads to a lower one.
+proof fn paths_agree(
+  hierarchy: Hierarchy,
+  categories: [Category],
+  items: [Item],
+  name: Text,
+  ancestor: Text,
+  steps: Int,
+) {
+  decreases max(steps, 0)
+  require hierarchy.stands_for(categories, items)
+  require hierarchy.numbers.has(name),
+    hierarchy.numbers.has(ancestor),
+    hierarchy.numbers[name] <= steps
+  claim can_reach(categories, name, ancestor, steps)
+    == hierarchy.shape.is_within(hierarchy.numbers[name], hierarchy.numbers[ancestor])
+  claim must_reach(categories, name, ancestor, steps)
+    == hierarchy.shape.is_only_within(hierarchy.numbers[name], hierarchy.numbers[ancestor])
+
+  prove every category in categories {
+    every parent in category.parents {
+      if category.name == name {
+        hierarchy.numbers.has(parent)
+          and can_reach(categories, parent, ancestor, steps - 1)
+            == hierarchy.shape.is_within(hierarchy.numbers[parent], hierarchy.numbers[ancestor])
+          and must_reach(categories, parent, ancestor, steps - 1) == hierarchy.shape.is_only_within(
+            hierarchy.numbers[parent],
+            hierarchy.numbers[ancestor],
+          )
+      }
+    }
+  } by {
+    paths_agree(hierarchy, categories, items, parent, ancestor, steps - 1)
+  }
+}
+
+proof fn all_is_within_top(shape: Shape) {
+  claim every category in 0..shape.parents.size { shape.is_within(category, top) }
+  claim every category in 0..shape.parents.size { shape.is_only_within(category, top) }
+}
+
+proof fn filing_agrees(
+  hierarchy: Hierarchy,
+  categories: [Category],
+  items: [Item],
+  parents: [Size],
+  names: [Text],
+  number: Size,
+) {
+  require hierarchy.stands_for(categories, items), number < hierarchy.names.size
+  require are_numbers_of(parents, names, hierarchy.numbers)
+  claim parents.has(number) == is_directly_in(names, place_of(hierarchy, number))
+  claim hierarchy.shape.is_under(parents, number)
+    == is_in(categories, names, place_of(hierarchy, number))
+  claim hierarchy.shape.is_only_under(parents, number)
+    == is_only_in(categories, names, place_of(hierarchy, number))
+
+  if number == top {
+    all_is_within_top(hierarchy.shape)
+  } else {
+    ancestor = hierarchy.names[number]
+    prove every name in names {
+      can_reach(categories, name, ancestor, categories.size)
+          == hierarchy.shape.is_within(hierarchy.numbers[name], number)
+        and must_reach(categories, name, ancestor, categories.size)
+          == hierarchy.shape.is_only_within(hierarchy.numbers[name], number)
+    } by {
+      paths_agree(hierarchy, categories, items, name, ancestor, categories.size)
+    }
+  }
+}
+
+proof fn item_sums_agree(
+  hierarchy: Hierarchy,
+  categories: [Category],
+  items: [Item],
+  number: Size,
+) {
+  spec shape = hierarchy.shape
+  spec place = place_of(hierarchy, number)
+
+  require hierarchy.stands_for(categories, items), number < hierarchy.names.size
+
+  claim shape.total_of(shape.items, number) == total_in(categories, items, place)
+  claim shape.exclusive_of(shape.items, number) == exclusive_in(categories, items, place)
+  claim own_of(shape.items, number) == own_in(items, place)
+
+  prove every at, item in items {
+    shape.items[at].categories.has(number) == is_directly_in(item.categories, place)
+      and shape.is_under(shape.items[at].categories, number)
+        == is_in(categories, item.categories, place)
+      and shape.is_only_under(shape.items[at].categories, number)
+        == is_only_in(categories, item.categories, place)
+  } by {
+    filing_agrees(hierarchy, categories, items, shape.items[at].categories, item.categories, number)
+  }
+}
+
+spec fn total_if_child(shape: Shape, child: Int, parent: Size) -> Int {
+  if 0 <= child < shape.parents.size and shape.parents[child].has(parent) {
+    shape.total_of(shape.items, child)
+  } else {
+    0
+  }
+}
+
+proof fn children_as_sum(shape: Shape, parent: Size, limit: Int) {
+  require 0 <= limit <= shape.parents.size
+  claim shape.children_of(parent, limit)
+    == range_list(0, limit).sum(child => total_if_child(shape, child, parent))
+}
+
+// The two sums have the same terms, in different orders.
+proof fn children_agree(hierarchy: Hierarchy, categories: [Category], items: [Item], number: Size) {
+  spec shape = hierarchy.shape
+  spec place = place_of(hierarchy, number)
+
+  require hierarchy.stands_for(categories, items),
+    categories.all_distinct(category => category.name)
+  require number < hierarchy.names.size
+
+  claim shape.children_of(number, shape.parents.size) == children_in(categories, items, place)
+
+  numbers = categories.map(category => hierarchy.numbers.get(category.name) else top)
+  prove every at, child in categories {
+    total_if_child(shape, numbers[at], number)
+      == if is_directly_in(child.parents, place) {
+        total_in(categories, items, child.name)
+      } else {
+        0
+      }
+  } by {
+    filing_agrees(hierarchy, categories, items, shape.parents[numbers[at]], child.parents, number)
+    item_sums_agree(hierarchy, categories, items, numbers[at])
+  }
+
+  prove every child in 1..shape.parents.size { numbers.has(child) }
+  prove numbers.sum(child => total_if_child(shape, child, number))
+    == children_in(categories, items, place)
+  sum_over_range(
+    numbers,
+    shape.parents.size,
+    child => total_if_child(shape, child, number),
+    child => total_if_child(shape, child, number),
+  )
+  children_as_sum(shape, number, shape.parents.size)
+}
