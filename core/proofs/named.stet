@@ -8,6 +8,7 @@ import ../given {
 import ../hierarchy { Hierarchy, are_numbers_of }
 import ../shape { Shape, own_of, top }
 import ./lists { sum_over_range }
+import ./paths
 
 spec fn place_of(hierarchy: Hierarchy, number: Int) -> Text? {
   if top < number < hierarchy.names.size { hierarchy.names[number] } else { none }
@@ -70,6 +71,36 @@ proof fn paths_agree(
     }
   } by {
     paths_agree(hierarchy, categories, items, parent, ancestor, steps - 1)
+  }
+}
+
+// What's in a category is in its parents, so the limit on a path's length cuts none short.
+pub proof fn parent_has_it_too(
+  hierarchy: Hierarchy,
+  categories: [Category],
+  items: [Item],
+  names: [Text],
+  child: Category,
+  parent: Text,
+) {
+  require hierarchy.stands_for(categories, items),
+    every name in names { hierarchy.numbers.has(name) }
+  require categories.has(child), child.parents.has(parent)
+  claim if is_in(categories, names, child.name) { is_in(categories, names, parent) }
+
+  prove every name in names {
+    if can_reach(categories, name, child.name, categories.size) {
+      can_reach(categories, name, parent, categories.size)
+    }
+  } by {
+    paths_agree(hierarchy, categories, items, name, child.name, categories.size)
+    paths_agree(hierarchy, categories, items, name, parent, categories.size)
+    paths.join(
+      hierarchy.shape,
+      hierarchy.numbers[name],
+      hierarchy.numbers[child.name],
+      hierarchy.numbers[parent],
+    )
   }
 }
 
