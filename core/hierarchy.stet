@@ -21,11 +21,39 @@ pub type Hierarchy {
   pub readonly items: List<List<Size>>,
 }
   claim @names.size == @shape.parents.size and are_inverses(@numbers, @names)
+  claim @item_names.size == @shape.items.size and @item_names.all_distinct(name => name)
+  claim are_children(@children, @shape) and are_items(@items, @shape)
 
 // Whether each category but the top has one name, and each name has one number.
 pub spec fn are_inverses(numbers: Map<Text, Size>, names: [Text]) -> Bool {
   (every name, number in numbers { top < number < names.size and names[number] == name })
     and every number in 1..names.size { numbers.get(names[number]) == number }
+}
+
+// Whether each category's list has everything that has it as a parent, once, and nothing else.
+pub spec fn are_children(children: [List<Size>], shape: Shape) -> Bool {
+  children.size == shape.parents.size
+    and (every parent, under in children {
+      are_distinct(under) and every child in under {
+        child < shape.parents.size and shape.parents[child].has(parent)
+      }
+    })
+    and every child, parents in shape.parents {
+      every parent in parents { children[parent].has(child) }
+    }
+}
+
+// The same, for its items.
+pub spec fn are_items(items: [List<Size>], shape: Shape) -> Bool {
+  items.size == shape.parents.size
+    and (every category, under in items {
+      are_distinct(under) and every number in under {
+        number < shape.items.size and shape.items[number].categories.has(category)
+      }
+    })
+    and every number, item in shape.items {
+      every category in item.categories { items[category].has(number) }
+    }
 }
 
 // Whether this has just the categories, items, amounts and links that the caller gave.
@@ -244,19 +272,59 @@ fn distinct_or_top(take parents: List<Size>) -> List<Size> {
 }
 
 fn children_by_category(shape: Shape, given_order: [Size]) -> List<List<Size>> {
+  proved require are_distinct(given_order)
+    and every child in 1..shape.parents.size { given_order.has(child) }
+  claim are_children(result, shape)
+
   var children = List.filled(shape.parents.size, List<Size>())
-  for child in given_order {
-    for parent in shape.parents[child] { children[parent].push(child) }
+  for done, child in given_order {
+    invariant children.size == shape.parents.size
+    invariant every parent, under in children {
+      are_distinct(under) and every each in under {
+        given_order[..done].has(each)
+          and each < shape.parents.size
+          and shape.parents[each].has(parent)
+      }
+    }
+
+    invariant every each in given_order[..done] {
+      each < shape.parents.size
+        and every parent in shape.parents[each] { children[parent].has(each) }
+    }
+
+    push_to_each(edit children, shape.parents[child], child)
   }
 
   children
 }
 
 fn items_by_category(shape: Shape) -> List<List<Size>> {
+  claim are_items(result, shape)
+
   var items = List.filled(shape.parents.size, List<Size>())
   for number, item in shape.items {
-    for category in item.categories { items[category].push(number) }
+    invariant items.size == shape.parents.size
+    invariant every category, under in items {
+      are_distinct(under)
+        and every each in under { each < number and shape.items[each].categories.has(category) }
+    }
+
+    invariant every each in 0..number {
+      every category in shape.items[each].categories { items[category].has(each) }
+    }
+
+    push_to_each(edit items, item.categories, number)
   }
 
   items
+}
+
+fn push_to_each(edit lists: List<List<Size>>, categories: [Size], number: Size) {
+  proved require are_distinct(categories)
+  claim lists.size == old lists.size
+  claim every category, list in old lists {
+    lists[category] == if categories.has(category) { list + [number] } else { list }
+  }
+
+  for category in categories { lists[category].push(number) }
 }
