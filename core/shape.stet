@@ -60,6 +60,17 @@ pub spec fn Shape.is_only_under(self, parents: [Size], ancestor: Int) -> Bool {
   every parent in parents { @is_only_within(parent, ancestor) }
 }
 
+pub spec fn Shape.is_child(self, category: Int, parent: Size) -> Bool {
+  0 <= category < @parents.size and @parents[category].has(parent)
+}
+
+// How often something that's filed under `parents` is counted, when a category's own items and its
+// children's totals are added up.
+pub spec fn Shape.times_counted(self, parents: [Size], category: Size) -> Int {
+  Int(parents.has(category)) + range_list(0, @parents.size)
+    .count(child => @is_child(child, category) and @is_under(parents, child))
+}
+
 pub spec fn are_distinct(categories: [Size]) -> Bool {
   every j in 0..categories.size {
     every i in 0..j { categories[i] != categories[j] }
