@@ -15,10 +15,18 @@ pub data Repeat {
 }
 
 // How many times it's counted, which is at least two.
-pub fn Repeat.times(self) -> Int { Int(@is_own) + @through.size }
+pub fn Repeat.times(self) -> Int {
+  claim result == @count()
+
+  Int(@is_own) + @through.size
+}
 
 // What it adds to the overlap. That may not fit in an Int, if other repeats cancel it out.
-pub fn Repeat.excess(self) -> i128 { i128(@amount) * (@times() - 1) }
+pub fn Repeat.excess(self) -> i128 {
+  claim if @matters() { result == @exact_excess() }
+
+  i128(@amount) * (@times() - 1)
+}
 
 Repeat is Shown {
   fn text(self) -> Text {
@@ -37,53 +45,233 @@ Repeat is Shown {
 // add up to its overlap, and the largest come first, whatever their sign. It returns none if
 // there's no such category. At worst, a call takes about as long as `Rollup.new` did.
 pub fn Rollup.explain(self, category: Str) -> List<Repeat>? {
+  claim (result is not none) == (@figures(category) is not none)
+  claim if result is some(repeats) and @figures(category) is some(figures) {
+    repeats.sum(repeat => repeat.exact_excess()) == figures.overlap and every repeat in repeats {
+      @is_true(repeat, @hierarchy.numbers[category]) and repeat.matters()
+    }
+  }
+
   @repeats_in(try @hierarchy.numbers.get(category))
 }
 
 // Says why the top-level categories don't add up to the whole.
-pub fn Rollup.explain_whole(self) -> List<Repeat> { @repeats_in(top) }
+pub fn Rollup.explain_whole(self) -> List<Repeat> {
+  claim result.sum(repeat => repeat.exact_excess()) == @whole().overlap
+  claim every repeat in result { @is_true(repeat, top) and repeat.matters() }
+
+  @repeats_in(top)
+}
 
 fn Rollup.repeats_in(self, category: Size) -> List<Repeat> {
-  shape = @hierarchy.shape
-  var repeats = List<Repeat>(), shared_items = Set<Size>()
-  for below in graph.reachable([category], each => @hierarchy.children[each]) {
-    shared_items.extend(
-      @hierarchy.items[below].filter(item => shape.items[item].categories.size > 1)
-    )
-    parents = shape.parents[below]
-    if below == category or parents.size == 1 { continue }
+  proved require category < @hierarchy.names.size
+  claim result.sum(repeat => repeat.exact_excess()) == overlap_of(@hierarchy.shape, category)
+  claim every repeat in result { @is_true(repeat, category) and repeat.matters() }
 
-    var through = children_on_paths(shape, parents, category)
-    if parents.has(category) { through.push(below) }
-    repeats.push(Repeat {
-      member: :category(@hierarchy.names[below]),
-      amount: @by_number[below].exclusive,
-      is_own: false,
-      through: @sorted_names(through),
-    })
-  }
+  within = @categories_within(category)
+  var repeats = @shared_branches(within, category)
+  repeats.append(@shared_items(within, category))
+  proof overlap.overlap_is_excesses(@hierarchy.shape, category)
 
-  for number in shared_items {
-    item = shape.items[number]
-    repeats.push(Repeat {
-      member: :item(@hierarchy.item_names[number]),
-      amount: item.amount,
-      is_own: item.categories.has(category),
-      through: @sorted_names(children_on_paths(shape, item.categories, category)),
-    })
-  }
-
+  prove repeats.sum(repeat => repeat.exact_excess()) == overlap_of(@hierarchy.shape, category)
+  proof filter_sum(repeats, repeat => repeat.matters(), repeat => repeat.exact_excess())
+  prove repeats.sum(repeat => repeat.exact_excess())
+    == repeats.filter(repeat => repeat.matters()).sum(repeat => repeat.exact_excess())
+  spec all = repeats
   repeats.retain(repeat => repeat.times() > 1 and repeat.amount != 0)
+  prove repeats == all.filter(repeat => repeat.matters())
+  prove repeats.sum(repeat => repeat.exact_excess()) == overlap_of(@hierarchy.shape, category)
   repeats.sort_with((a, b) => a.excess().abs() > b.excess().abs())
   repeats
+}
+
+// Returns the category and all that are under it, nearest first.
+fn Rollup.categories_within(self, category: Size) -> List<Size> {
+  proved require category < @hierarchy.names.size
+  claim are_all_within(@hierarchy.shape, result, category)
+
+  found = graph.reachable([category], each => @hierarchy.children[each])
+  within = found.keys()
+  prove every each in within { each < @hierarchy.children.size }
+  prove every each in within {
+    every child in @hierarchy.children[each] { found.has(child) }
+  }
+
+  prove every each in found { within.has(each) }
+  proof search_is_exact(@hierarchy, within, category)
+  within
+}
+
+// Returns an entry for each of these that has several parents, even if it isn't repeated.
+fn Rollup.shared_branches(self, within: [Size], category: Size) -> List<Repeat> {
+  proved require are_all_within(@hierarchy.shape, within, category)
+  claim result.sum(repeat => repeat.exact_excess())
+    == range_list(0, @hierarchy.shape.parents.size)
+      .sum(branch => branch_excess(@hierarchy.shape, branch, category))
+  claim every repeat in result { repeat.count() <= 1 or @is_true(repeat, category) }
+
+  shape = @hierarchy.shape
+  var repeats = List<Repeat>()
+  for done, below in within {
+    invariant repeats.sum(repeat => repeat.exact_excess())
+      == within[..done].sum(branch => branch_excess(shape, branch, category))
+    invariant every repeat in repeats { repeat.count() <= 1 or @is_true(repeat, category) }
+
+    if below == category or shape.parents[below].size == 1 {
+      proof plain_branch_adds_nothing(shape, below, category)
+      continue
+    }
+
+    repeats.push(@branch_repeat(below, category))
+  }
+
+  proof only_branches_within_add(shape, within, category)
+  repeats
+}
+
+fn Rollup.branch_repeat(self, branch: Size, category: Size) -> Repeat {
+  proved require category < branch < @hierarchy.names.size
+  claim result.exact_excess() == branch_excess(@hierarchy.shape, branch, category)
+  claim result.count() <= 1 or @is_true(result, category)
+
+  parents = @hierarchy.shape.parents[branch]
+  var through = children_on_paths(@hierarchy.shape, parents, category)
+  if parents.has(category) { through.push(branch) }
+  Repeat {
+    member: :category(@hierarchy.names[branch]),
+    amount: @by_number[branch].exclusive,
+    is_own: false,
+    through: @sorted_names(through),
+  }
+}
+
+// Returns an entry for each item in these that's in several categories, even if it isn't repeated.
+fn Rollup.shared_items(self, within: [Size], category: Size) -> List<Repeat> {
+  proved require are_all_within(@hierarchy.shape, within, category)
+  claim result.sum(repeat => repeat.exact_excess())
+    == @hierarchy.shape.items.sum(item => item_excess(@hierarchy.shape, item, category))
+  claim every repeat in result { repeat.count() <= 1 or @is_true(repeat, category) }
+
+  shape = @hierarchy.shape
+  var shared = Set<Size>()
+  for done, below in within {
+    invariant every number in shared { number < shape.items.size }
+    invariant every each in within[..done] {
+      every number in @hierarchy.items[each] {
+        shape.items[number].categories.size <= 1 or shared.has(number)
+      }
+    }
+
+    shared.extend(@hierarchy.items[below].filter(item => shape.items[item].categories.size > 1))
+  }
+
+  numbers = shared.keys()
+  proof only_shared_items_add(@hierarchy, within, numbers, category)
+  var repeats = List<Repeat>()
+  for done, number in numbers {
+    invariant repeats.sum(repeat => repeat.exact_excess())
+      == numbers[..done].sum(each => excess_at(shape, each, category))
+    invariant every repeat in repeats { repeat.count() <= 1 or @is_true(repeat, category) }
+
+    repeats.push(@item_repeat(number, category))
+  }
+
+  repeats
+}
+
+fn Rollup.item_repeat(self, number: Size, category: Size) -> Repeat {
+  proved require number < @hierarchy.item_names.size
+  claim result.exact_excess() == excess_at(@hierarchy.shape, number, category)
+  claim result.count() <= 1 or @is_true(result, category)
+
+  item = @hierarchy.shape.items[number]
+  Repeat {
+    member: :item(@hierarchy.item_names[number]),
+    amount: item.amount,
+    is_own: item.categories.has(category),
+    through: @sorted_names(children_on_paths(@hierarchy.shape, item.categories, category)),
+  }
 }
 
 // Returns the children of `category` that the paths from `starts` go through before they meet. If
 // they meet below it there are none, and any repeat belongs to the branch where they met.
 fn children_on_paths(shape: Shape, starts: [Size], category: Size) -> List<Size> {
-  climb(shape, starts).passed.filter(passed => shape.parents[passed].has(category))
+  claim are_distinct(result) and every child in result { shape.is_child(child, category) }
+  claim if meets_below(shape, starts, category) {
+    result.is_empty() and not starts.has(category)
+  } else {
+    Int(starts.has(category)) + result.size == shape.times_counted(starts, category)
+      and every child in 0..shape.parents.size {
+        result.has(child) == (shape.is_child(child, category) and shape.is_under(starts, child))
+      }
+  }
+
+  paths = climb(shape, starts)
+  children = paths.passed.filter(passed => shape.parents[passed].has(category))
+  proof if paths.meeting > category {
+    overlap.gate_decides(shape, starts, paths.meeting, category)
+  } else {
+    sum_over_range(
+      children,
+      shape.parents.size,
+      _ => 1,
+      child => Int(shape.is_child(child, category) and shape.is_under(starts, child)),
+    )
+  }
+
+  children
 }
 
 fn Rollup.sorted_names(self, categories: [Size]) -> List<Text> {
+  claim result.size == categories.size
+  claim every category in categories {
+    category < @hierarchy.names.size and result.has(@hierarchy.names[category])
+  }
+
+  claim if are_distinct(categories) and not categories.has(top) {
+    result.all_distinct(name => name)
+  }
+
+  claim every name in result {
+    any category in categories { @hierarchy.names[category] == name }
+  }
+
   categories.map(category => @hierarchy.names[category]).sorted()
+}
+
+// The claims are written in terms of these definitions, which are never compiled.
+
+spec fn Repeat.count(self) -> Int { Int(@is_own) + @through.size }
+
+spec fn Repeat.exact_excess(self) -> Int { max(@count() - 1, 0) * @amount }
+
+spec fn Repeat.matters(self) -> Bool { @count() > 1 and @amount != 0 }
+
+// Whether a repeat has the name and amount of a real category or item, and says just where that's
+// counted.
+spec fn Rollup.is_true(self, repeat: Repeat, category: Size) -> Bool {
+  shape = @hierarchy.shape
+  match repeat.member {
+    :category(name) => @hierarchy.numbers.get(name) is some(number)
+      and repeat.amount == shape.exclusive_of(shape.items, number)
+      and not repeat.is_own
+      and @are_children_over(repeat.through, [number], category)
+    :item(name) => any number, item in shape.items {
+      @hierarchy.item_names[number] == name
+        and repeat.amount == item.amount
+        and repeat.is_own == item.categories.has(category)
+        and @are_children_over(repeat.through, item.categories, category)
+    }
+  }
+}
+
+// Whether these are the names of the children of `category` that are at or above any of `starts`.
+spec fn Rollup.are_children_over(self, names: [Text], starts: [Size], category: Size) -> Bool {
+  shape = @hierarchy.shape
+  names.all_distinct(name => name)
+    and (every name in names { @hierarchy.numbers.has(name) })
+    and every child in 1..shape.parents.size {
+      names.has(@hierarchy.names[child])
+        == (shape.is_child(child, category) and shape.is_under(starts, child))
+    }
 }

@@ -14,7 +14,13 @@ import ./core/given {
 }
 import ./core/hierarchy { Hierarchy }
 import ./core/proofs/named { has_same_sums }
-import ./core/shape { Shape, top }
+import ./core/proofs/lists { sum_over_range }
+import ./core/proofs/overlap { branch_excess, item_excess, meets_below, overlap_of }
+import ./core/proofs/search {
+  are_all_within, excess_at, only_branches_within_add, only_shared_items_add,
+  plain_branch_adds_nothing, search_is_exact,
+}
+import ./core/shape { Shape, are_distinct, top }
 
 // A category with no parents is at the top level. Its parents may come later in the list.
 pub data Category { name: Text, parents: List<Text> = [] }
