@@ -23,34 +23,80 @@ type Placement { node: Node, depth: Size, parent: Size? }
 // A category is followed by its items and then its children, in the order that they were given. A
 // shared branch is expanded where it first appears, and its other rows point there.
 pub fn Rollup.tree(self, with_items: Bool = true) -> List<Row> {
-  var rows = List<Row>(), first_rows = Map<Node, Size>(), waiting = List<Placement>()
-  for node in reverse @nodes_under(top, with_items) {
-    waiting.push(Placement { node, depth: 0, parent: none })
+  claim every at in 0..result.size {
+    @is_true_row(result, at, with_items) and points_to_first(result, at)
   }
 
+  claim @has_every_link(result, with_items)
+  claim result.all_distinct(row => (row.member, row.parent))
+
+  var rows = List<Row>(), first_rows = Map<Node, Size>(), waiting = List<Placement>()
+  spec var placed = List<Placement>()
+  @add_waiting(edit waiting, top, 0, none, with_items)
+
   while waiting.pop() is some(next) {
+    invariant @are_rows_of(rows, placed, first_rows)
+    invariant are_first_rows(first_rows, placed)
+    invariant every each: Placement {
+      placed.count_of(each) + waiting.count_of(each)
+        == Int(@is_due(placed, first_rows, each, with_items))
+    }
+
     position = rows.size
     shown_at: Size? = first_rows.get(next.node)
     rows.push(@row(next, shown_at))
+    spec placed = placed + [next]
     if shown_at is not none { continue }
 
     first_rows[next.node] = position
     :category(category) = next.node else continue
-    for node in reverse @nodes_under(category, with_items) {
-      waiting.push(Placement { node, depth: next.depth + 1, parent: position })
-    }
+    @add_waiting(edit waiting, category, next.depth + 1, position, with_items)
   }
 
+  proof @layout_is_right(rows, placed, first_rows, with_items)
   rows
 }
 
+// Adds what's directly under a category, last first, since rows are taken from the end.
+fn Rollup.add_waiting(
+  self,
+  edit waiting: List<Placement>,
+  category: Size,
+  depth: Size,
+  parent: Size?,
+  with_items: Bool,
+) {
+  claim every each: Placement {
+    waiting.count_of(each)
+      == (old waiting).count_of(each) + Int(
+        each.depth == depth and each.parent == parent and @is_filed(each.node, category, with_items)
+      )
+  }
+
+  nodes = @nodes_under(category, with_items)
+  for at, node in reverse nodes {
+    invariant every each: Placement {
+      waiting.count_of(each)
+        == (old waiting).count_of(each)
+          + Int(each.depth == depth and each.parent == parent and nodes[at..].has(each.node))
+    }
+
+    waiting.push(Placement { node, depth, parent })
+  }
+}
+
 fn Rollup.nodes_under(self, category: Size, with_items: Bool) -> List<Node> {
+  claim result.all_distinct(node => node)
+  claim every node: Node { result.has(node) == @is_filed(node, category, with_items) }
+
   children = @hierarchy.children[category].map(child => Node.category(child))
   if not with_items { return children }
   @hierarchy.items[category].map(item => Node.item(item)) + children
 }
 
 fn Rollup.row(self, placement: Placement, shown_at: Size?) -> Row {
+  claim @is_row_of(result, placement) and result.shown_at == shown_at
+
   (member, amount) = match placement.node {
     :category(number) => (Member.category(@hierarchy.names[number]), @by_number[number].total)
     :item(number) =>
@@ -88,4 +134,66 @@ fn Rollup.cells(self, row: Row, rows: [Row]) -> List<Text> {
 
 fn figure_cells(figures: Figures) -> List<Text> {
   [figures.total, figures.exclusive, figures.overlap].map(amount => amount.with_commas())
+}
+
+// The claims are written in terms of these definitions, which are never compiled.
+
+// Whether a row has a real member with its amount, one level below a place where that's filed.
+spec fn Rollup.is_true_row(self, rows: [Row], at: Int, with_items: Bool) -> Bool {
+  row = rows.get(at) else return false
+  shape = @hierarchy.shape
+  category = @category_at(rows, row.parent) else return false
+  is_placed = if row.parent is some(parent) {
+    parent < at and rows[parent].shown_at is none and row.depth == rows[parent].depth + 1
+  } else {
+    row.depth == 0
+  }
+
+  is_placed and match row.member {
+    :category(name) => @hierarchy.numbers.get(name) is some(number)
+      and shape.is_child(number, category)
+      and row.amount == shape.total_of(shape.items, number)
+    :item(name) => with_items and any number, item in shape.items {
+      @hierarchy.item_names[number] == name
+        and item.categories.has(category)
+        and row.amount == item.amount
+    }
+  }
+}
+
+// Whether a row is its member's first, or else points to that one.
+spec fn points_to_first(rows: [Row], at: Int) -> Bool {
+  row = rows.get(at) else return false
+  first = row.shown_at else at
+  (row.shown_at is none or first < at)
+    and rows[first].member == row.member
+    and every earlier in 0..first { rows[earlier].member != row.member }
+}
+
+// Whether each category, and each item if they're wanted, has a row under each of its parents.
+spec fn Rollup.has_every_link(self, rows: [Row], with_items: Bool) -> Bool {
+  (every number, parents in @hierarchy.shape.parents {
+    every parent in parents { @has_row(rows, :category(@hierarchy.names[number]), parent) }
+  })
+    and every number, item in @hierarchy.shape.items {
+      every parent in item.categories {
+        not with_items or @has_row(rows, :item(@hierarchy.item_names[number]), parent)
+      }
+    }
+}
+
+spec fn Rollup.has_row(self, rows: [Row], member: Member, category: Size) -> Bool {
+  any row in rows {
+    row.member == member and @category_at(rows, row.parent) == category
+  }
+}
+
+// The category that a row's `parent` stands for.
+spec fn Rollup.category_at(self, rows: [Row], parent: Size?) -> Size? {
+  at = parent else return top
+  if at < rows.size and rows[at].member is :category(name) {
+    @hierarchy.numbers.get(name)
+  } else {
+    none
+  }
 }

@@ -3,7 +3,7 @@
 
 pub module
 
-part display, repeats
+part display, repeats, proofs/tree
 
 import graph
 import unicode
@@ -14,7 +14,7 @@ import ./core/given {
 }
 import ./core/hierarchy { Hierarchy }
 import ./core/proofs/named { has_same_sums }
-import ./core/proofs/lists { sum_over_range }
+import ./core/proofs/lists { counted_once, sum_over_range }
 import ./core/proofs/overlap { branch_excess, item_excess, meets_below, overlap_of }
 import ./core/proofs/search {
   are_all_within, excess_at, only_branches_within_add, only_shared_items_add,

@@ -1,4 +1,4 @@
-// Facts about sums that std doesn't have.
+// Facts about lists that std doesn't have.
 
 // A sum over some different numbers is a sum over all of them, with the rest left out.
 pub proof fn sum_over_range(numbers: [Int], limit: Int, f: fn(Int) -> Int, chosen: fn(Int) -> Int) {
@@ -29,4 +29,11 @@ proof fn sum_over_members(numbers: [Int], limit: Int, f: fn(Int) -> Int) {
       number => if rest.has(number) { f(number) } else { 0 },
     )
   }
+}
+
+pub proof fn counted_once<T: Exact + Equal>(items: [T]) {
+  require every item in items { items.count_of(item) <= 1 }
+  claim items.all_distinct(item => item)
+
+  if items.size > 0 { counted_once(items[..items.size - 1]) }
 }
