@@ -21,6 +21,7 @@ import ./core/proofs/search {
   plain_branch_adds_nothing, search_is_exact,
 }
 import ./core/shape { Shape, are_distinct, top }
+import ./core/sums
 
 // A category with no parents is at the top level. Its parents may come later in the list.
 pub data Category { name: Text, parents: List<Text> = [] }
@@ -88,6 +89,11 @@ pub type Rollup { hierarchy: Hierarchy, by_number: List<Figures> }
   claim are_right(@by_number, @hierarchy.shape)
 
 pub fn Rollup.new(categories: [Category], items: [Item]) -> Rollup fails Problem {
+  claim terminates
+
+  // These add in 128 bits, which would take over 2^64 amounts to overflow.
+  claim never panics except [sums.Sums.total, sums.Sums.pass_up, sums.add_to_each]
+
   // Each category that was given has the right figures, and so does the whole. Nothing else has
   // any.
   claim if succeeds {

@@ -12,6 +12,7 @@ pub data Climb { passed: List<Size>, meeting: Size }
 // arrived by then, so it's only passed once, and the paths have met when there's no other left.
 pub fn climb(shape: Shape, starts: [Size]) -> Climb {
   require are_some_before(starts, shape.parents.size)
+  claim terminates
 
   // The categories above `starts` are those that were passed, and those from the meeting upward.
   claim every category in 0..shape.parents.size {
@@ -32,6 +33,7 @@ pub fn climb(shape: Shape, starts: [Size]) -> Climb {
   add_all(edit frontier, edit highest, starts)
 
   loop {
+    decreases (passed.last() else shape.parents.size, frontier.size)
     invariant is_heap(frontier.items(), is_lower)
     invariant is_in_order(shape, passed, frontier.items(), highest)
     invariant every start in starts { highest <= start }

@@ -6,7 +6,7 @@ import graph { Graph }
 import ../rollup { Category, Item, Problem }
 import ./given { has_category, has_flaw, has_good_names, has_parent, is_loop }
 import ./order { are_parents_first, is_link, is_ring, parents_first }
-import ./shape { FiledItem, Shape, are_distinct, top }
+import ./shape { FiledItem, Shape, are_distinct, are_some_before, is_rising, top }
 
 pub type Hierarchy {
   pub readonly shape: Shape,
@@ -90,6 +90,7 @@ pub spec fn are_filed(filed: [FiledItem], items: [Item], numbers: Map<Text, Size
 }
 
 pub fn Hierarchy.new(categories: [Category], items: [Item]) -> Hierarchy fails Problem {
+  claim never panics
   claim if fails problem { has_flaw(categories, items, problem) }
   claim if succeeds {
     has_good_names(categories, items) and result.stands_for(categories, items)
@@ -99,17 +100,11 @@ pub fn Hierarchy.new(categories: [Category], items: [Item]) -> Hierarchy fails P
   proof pigeonhole_in_range(order, position => position, 0, categories.size)
   proof pigeonhole(range_list(0, categories.size), position => position, order)
   (numbers, names) = number_in_order(categories, order)
-  var parents: List<List<Size>> = [[]]
-  for done, position in order {
-    invariant parents.size == done + 1
-    invariant every at in 0..done {
-      are_numbers_of(parents[at + 1], categories[order[at]].parents, numbers)
-    }
-
-    parents.push(distinct_or_top(categories[position].parents.map(parent => numbers[parent])))
-  }
-
-  shape = Shape { parents, items: file_items(items, numbers) }
+  parents = parents_by_number(categories, order, numbers)
+  filed = file_items(items, numbers)
+  prove every item in filed { are_some_before(item.categories, parents.size) }
+  prove every each in parents { is_rising(each) }
+  shape = Shape { parents, items: filed }
   Hierarchy {
     shape,
     numbers,
@@ -143,6 +138,44 @@ fn number_in_order(categories: [Category], order: [Size]) -> (Map<Text, Size>, L
   }
 
   (numbers, names)
+}
+
+fn parents_by_number(
+  categories: [Category],
+  order: [Size],
+  numbers: Map<Text, Size>,
+) -> List<List<Size>> {
+  proved require is_sorted_order(categories, order)
+  proved require every at, position in order { numbers.get(categories[position].name) == at + 1 }
+  claim never panics
+  claim result.size == order.size + 1 and result[top].is_empty()
+  claim every at, position in order {
+    are_numbers_of(result[at + 1], categories[position].parents, numbers)
+  }
+
+  claim every number in 1..result.size {
+    are_some_before(result[number], number) and is_rising(result[number])
+  }
+
+  var parents: List<List<Size>> = [[]]
+  for done, position in order {
+    invariant parents.size == done + 1 and parents[top].is_empty()
+    invariant every at in 0..done {
+      are_numbers_of(parents[at + 1], categories[order[at]].parents, numbers)
+    }
+
+    invariant every number in 1..parents.size {
+      are_some_before(parents[number], number) and is_rising(parents[number])
+    }
+
+    prove every name in categories[position].parents {
+      numbers.get(name) is some(number) and number <= done
+    }
+
+    parents.push(distinct_or_top(categories[position].parents.map(parent => numbers[parent])))
+  }
+
+  parents
 }
 
 // Returns the positions of the categories, with each one after those of its parents.
@@ -229,6 +262,9 @@ fn file_items(items: [Item], numbers: Map<Text, Size>) -> List<FiledItem> fails 
 
   claim if succeeds { items.all_distinct(item => item.name) }
   claim if succeeds { are_filed(result, items, numbers) }
+  claim if succeeds {
+    every item in result { is_rising(item.categories) }
+  }
 
   var names = Set<Str>(), filed = List<FiledItem>()
   for at, item in items {
@@ -258,6 +294,7 @@ fn file_items(items: [Item], numbers: Map<Text, Size>) -> List<FiledItem> fails 
 
 // Naming a parent twice means the same as naming it once.
 fn distinct_or_top(take parents: List<Size>) -> List<Size> {
+  claim is_rising(result)
   claim if (old parents).is_empty() {
     result == [top]
   } else {
@@ -274,6 +311,8 @@ fn distinct_or_top(take parents: List<Size>) -> List<Size> {
 fn children_by_category(shape: Shape, given_order: [Size]) -> List<List<Size>> {
   proved require are_distinct(given_order)
     and every child in 1..shape.parents.size { given_order.has(child) }
+  proved require every child in given_order { child < shape.parents.size }
+  claim never panics
   claim are_children(result, shape)
 
   var children = List.filled(shape.parents.size, List<Size>())
@@ -299,6 +338,7 @@ fn children_by_category(shape: Shape, given_order: [Size]) -> List<List<Size>> {
 }
 
 fn items_by_category(shape: Shape) -> List<List<Size>> {
+  claim never panics
   claim are_items(result, shape)
 
   var items = List.filled(shape.parents.size, List<Size>())
@@ -320,7 +360,7 @@ fn items_by_category(shape: Shape) -> List<List<Size>> {
 }
 
 fn push_to_each(edit lists: List<List<Size>>, categories: [Size], number: Size) {
-  proved require are_distinct(categories)
+  proved require are_distinct(categories) and every category in categories { category < lists.size }
   claim lists.size == old lists.size
   claim every category, list in old lists {
     lists[category] == if categories.has(category) { list + [number] } else { list }

@@ -11,7 +11,9 @@ type Mark = unseen | on_path | placed
 
 // Returns all the nodes of a graph whose edges lead to parents, with each one after its parents.
 pub fn parents_first(upward: Graph) -> List<Size> fails Loop {
+  proved require is_closed(upward)
   claim terminates
+  claim never panics
   claim if succeeds { are_parents_first(upward, result) }
   claim if succeeds {
     every node in 0..upward.node_count { result.has(node) }
@@ -35,7 +37,9 @@ pub fn parents_first(upward: Graph) -> List<Size> fails Loop {
 fn place(upward: Graph, start: Size, edit marks: List<Mark>, edit order: List<Size>) fails Loop {
   proved require start < marks.size and marks.size == upward.node_count and marks[start] is :unseen
   proved require are_marked(marks, order, []) and are_parents_first(upward, order)
+  proved require is_closed(upward)
   claim terminates
+  claim never panics
   claim marks.size == upward.node_count
   claim if succeeds {
     are_marked(marks, order, []) and are_parents_first(upward, order)
@@ -90,6 +94,13 @@ fn place(upward: Graph, start: Size, edit marks: List<Mark>, edit order: List<Si
         fail Loop { nodes: copy path[from..] }
       }
     }
+  }
+}
+
+// Whether every edge leads to one of the graph's own nodes.
+spec fn is_closed(upward: Graph) -> Bool {
+  every node in 0..upward.node_count {
+    every parent in upward.successors(node) { parent < upward.node_count }
   }
 }
 

@@ -21,7 +21,8 @@ pub fn are_some_before(categories: [Size], limit: Int) -> Bool {
 
 // A list of parents is kept in rising order, which is a quick way to check that none is there
 // twice.
-fn is_rising(categories: [Size]) -> Bool {
+pub fn is_rising(categories: [Size]) -> Bool {
+  claim result == every at in 1..categories.size { categories[at - 1] < categories[at] }
   claim if result { are_distinct(categories) }
 
   every at in 1..categories.size { categories[at - 1] < categories[at] }
