@@ -23,6 +23,15 @@ test "an item that's filed directly and under a child is a repeat" {
     == ["the item 'coin' (7) is counted 2 times: directly and through 'c1'"]
 }
 
+test "a repeat's text names every child that it's counted through" {
+  sample = wide_store(7)
+  aisles = List.filled_by(7, n => "'aisle {n}'").join(", ")
+  expect explanation(Rollup.new(sample.categories, sample.items), "store") == [
+    "the category 'mugs' (1,000) is counted 7 times: through {aisles}",
+    "the item 'apron' (1) is counted 7 times: through {aisles}",
+  ]
+}
+
 test "a shared category is left out if it's empty, or its items cancel out" {
   categories = [category("a"), category("b"), category("both", ["a", "b"])]
   items = [item("sale", 5, ["both"]), item("refund", -5, ["both"])]

@@ -32,6 +32,16 @@ test "a very long loop is named in full" {
   var categories = chain(50_000)
   categories[0].parents = ["c49999"]
   expect refusal(categories) is some(:category_loop(names)) and names.size == 50_000
+
+  links = List.filled_by(50_001, n => "'c{(50_000 - n) % 50_000}'").join(" is under ")
+  expect message(categories) == "the categories form a loop: {links}"
+}
+
+test "a loop is named without the long path that leads into it" {
+  var categories = chain(20)
+  categories[0].parents = ["c1"]
+  categories.reverse()
+  expect refusal(categories) == :category_loop(["c1", "c0"])
 }
 
 // Takes away categories that have no parents left, for as long as there are any.
