@@ -23,17 +23,7 @@ pub proof fn no_item_is_lost(categories: [Category], items: [Item], item: Item, 
     totals.figures(name) is some(figures) and figures.total >= item.amount
   }
 
-  if items.find(item) is some(at) {
-    prove is_in(categories, items[at].categories, name)
-    sum_without(items, at, each => if is_in(categories, each.categories, name) {
-      each.amount
-    } else {
-      0
-    })
-
-    prove total_in(categories, items.without(at), name) >= 0
-    prove total_in(categories, items, name) >= item.amount
-  }
+  if items.find(item) is some(at) { prove total_in(categories, items, name) >= item.amount }
 }
 
 // It also has at least as much as any of its children, however deep they are.

@@ -73,8 +73,6 @@ fn Rollup.repeats_in(self, category: Size) -> List<Repeat> {
   repeats.append(@shared_items(within, category))
   proof overlap.overlap_is_excesses(@hierarchy.shape, category)
 
-  prove repeats.sum(repeat => repeat.exact_excess()) == overlap_of(@hierarchy.shape, category)
-  proof filter_sum(repeats, repeat => repeat.matters(), repeat => repeat.exact_excess())
   prove repeats.sum(repeat => repeat.exact_excess())
     == repeats.filter(repeat => repeat.matters()).sum(repeat => repeat.exact_excess())
   spec all = repeats
@@ -115,7 +113,6 @@ fn Rollup.shared_branches(self, within: [Size], category: Size) -> List<Repeat> 
   for done, below in within {
     invariant repeats.sum(repeat => repeat.exact_excess())
       == within[..done].sum(branch => branch_excess(shape, branch, category))
-    invariant every repeat in repeats { repeat.count() <= 1 or @is_true(repeat, category) }
 
     if below == category or shape.parents[below].size == 1 {
       proof plain_branch_adds_nothing(shape, below, category)
@@ -171,7 +168,6 @@ fn Rollup.shared_items(self, within: [Size], category: Size) -> List<Repeat> {
   for done, number in numbers {
     invariant repeats.sum(repeat => repeat.exact_excess())
       == numbers[..done].sum(each => excess_at(shape, each, category))
-    invariant every repeat in repeats { repeat.count() <= 1 or @is_true(repeat, category) }
 
     repeats.push(@item_repeat(number, category))
   }

@@ -191,7 +191,6 @@ fn sorted_positions(categories: [Category]) -> List<Size> fails Problem {
     fail :category_loop(names)
   }
 
-  proof order_is_sorted(categories, upward, order)
   order
 }
 
@@ -214,7 +213,6 @@ fn upward_graph(categories: [Category]) -> Graph fails Problem {
 
     for done, parent in category.parents {
       invariant links.size == categories[..position].sum(each => each.parents.size) + done
-      invariant are_real_links(categories, links)
       invariant every child in 0..position {
         every each in categories[child].parents {
           positions.get(each) is some(at) and links.has((child, at))
@@ -317,7 +315,6 @@ fn children_by_category(shape: Shape, given_order: [Size]) -> List<List<Size>> {
 
   var children = List.filled(shape.parents.size, List<Size>())
   for done, child in given_order {
-    invariant children.size == shape.parents.size
     invariant every parent, under in children {
       are_distinct(under) and every each in under {
         given_order[..done].has(each)
@@ -342,19 +339,7 @@ fn items_by_category(shape: Shape) -> List<List<Size>> {
   claim are_items(result, shape)
 
   var items = List.filled(shape.parents.size, List<Size>())
-  for number, item in shape.items {
-    invariant items.size == shape.parents.size
-    invariant every category, under in items {
-      are_distinct(under)
-        and every each in under { each < number and shape.items[each].categories.has(category) }
-    }
-
-    invariant every each in 0..number {
-      every category in shape.items[each].categories { items[category].has(each) }
-    }
-
-    push_to_each(edit items, item.categories, number)
-  }
+  for number, item in shape.items { push_to_each(edit items, item.categories, number) }
 
   items
 }

@@ -23,10 +23,6 @@ pub fn parents_first(upward: Graph) -> List<Size> fails Loop {
 
   var marks = List.filled(upward.node_count, Mark.unseen), order = List<Size>()
   for start in 0..upward.node_count {
-    invariant marks.size == upward.node_count and are_marked(marks, order, [])
-    invariant are_parents_first(upward, order)
-    invariant every node in 0..start { marks[node] is :placed }
-
     if marks[start] is :unseen { place(upward, start, edit marks, edit order) }
   }
 
@@ -63,9 +59,6 @@ fn place(upward: Graph, start: Size, edit marks: List<Mark>, edit order: List<Si
     invariant are_parents_first(upward, order)
     invariant is_path(upward, path)
     invariant marks[start] is not :unseen
-    invariant every each, mark in old marks {
-      if mark is :placed { marks[each] is :placed }
-    }
 
     invariant every at, each in path {
       every k, parent in upward.successors(each) { k >= checked[at] or order.has(parent) }

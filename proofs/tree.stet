@@ -96,11 +96,6 @@ proof fn Rollup.layout_is_right(
 
   prove every each in placed { @is_due(placed, first_rows, each, with_items) }
   prove every each in placed { each.node != :category(top) }
-  prove every j in 0..rows.size {
-    every i in 0..rows.size {
-      (rows[i].member == rows[j].member) == (placed[i].node == placed[j].node)
-    }
-  }
 
   counted_once(placed)
   prove every number, parents in @hierarchy.shape.parents {

@@ -53,12 +53,6 @@ proof fn ring_is_loop(categories: [Category], upward: Graph, nodes: [Size], name
   claim is_loop(categories, names)
 }
 
-proof fn order_is_sorted(categories: [Category], upward: Graph, order: [Size]) {
-  require has_same_links(categories, upward), are_parents_first(upward, order)
-  require every position in 0..categories.size { order.has(position) }
-  claim is_sorted_order(categories, order)
-}
-
 // Each step up leads to a lower number, so no path comes back to where it began.
 pub proof fn Hierarchy.rules_out_loop(self, categories: [Category], items: [Item], names: [Text]) {
   require @stands_for(categories, items)
@@ -66,7 +60,23 @@ pub proof fn Hierarchy.rules_out_loop(self, categories: [Category], items: [Item
 
   if is_loop(categories, names) {
     prove every at in 0..names.size { @numbers.has(names[at]) }
-    prove every at in 1..names.size { @numbers[names[at]] < @numbers[names[at - 1]] }
+    prove every at in 1..names.size { @numbers[names[at]] < @numbers[names[at - 1]] } by {
+      @parent_is_first(categories, items, names[at - 1], names[at])
+    }
+
     prove every at in 0..names.size { @numbers[names[at]] <= @numbers[names[0]] }
+    @parent_is_first(categories, items, names[names.size - 1], names[0])
   }
+}
+
+// This has a lemma of its own to keep the search short.
+proof fn Hierarchy.parent_is_first(
+  self,
+  categories: [Category],
+  items: [Item],
+  name: Text,
+  parent: Text,
+) {
+  require @stands_for(categories, items), has_parent(categories, name, parent)
+  claim @numbers.has(name) and @numbers.has(parent) and @numbers[parent] < @numbers[name]
 }

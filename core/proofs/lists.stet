@@ -10,7 +10,6 @@ pub proof fn sum_over_range(numbers: [Int], limit: Int, f: fn(Int) -> Int, chose
   claim numbers.sum(f) == range_list(0, limit).sum(chosen)
 
   sum_over_members(numbers, limit, f)
-  sum_same(range_list(0, limit), chosen, number => if numbers.has(number) { f(number) } else { 0 })
 }
 
 proof fn sum_over_members(numbers: [Int], limit: Int, f: fn(Int) -> Int) {

@@ -88,6 +88,12 @@ pub proof fn parent_has_it_too(
   require categories.has(child), child.parents.has(parent)
   claim if is_in(categories, names, child.name) { is_in(categories, names, parent) }
 
+  // These two steps keep the search short.
+  prove hierarchy.numbers.has(parent)
+    and hierarchy.shape.is_child(hierarchy.numbers[child.name], hierarchy.numbers[parent])
+  prove hierarchy.shape.is_within(hierarchy.numbers[parent], hierarchy.numbers[parent])
+    and hierarchy.shape.is_within(hierarchy.numbers[child.name], hierarchy.numbers[parent])
+
   prove every name in names {
     if can_reach(categories, name, child.name, categories.size) {
       can_reach(categories, name, parent, categories.size)
@@ -200,13 +206,12 @@ proof fn children_agree(hierarchy: Hierarchy, categories: [Category], items: [It
         0
       }
   } by {
+    // A category is a child in one just if it is in the other, and it has the same total.
     filing_agrees(hierarchy, categories, items, shape.parents[numbers[at]], child.parents, number)
     item_sums_agree(hierarchy, categories, items, numbers[at])
   }
 
   prove every child in 1..shape.parents.size { numbers.has(child) }
-  prove numbers.sum(child => total_if_child(shape, child, number))
-    == children_in(categories, items, place)
   sum_over_range(
     numbers,
     shape.parents.size,

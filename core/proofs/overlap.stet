@@ -171,16 +171,8 @@ proof fn one_answers(shape: Shape, item: FiledItem, category: Size) {
 
   if all.find_where(branch => branch > category and shape.is_only_under(item.categories, branch))
       is some(gate) {
-    prove every other in category + 1..gate { not shape.is_only_under(item.categories, other) }
     highest_gate_answers(shape, item.categories, gate, category)
     sum_differs_at(all, gate, branch => share(shape, item, branch, category), _ => 0)
-  } else {
-    prove every branch in 0..shape.parents.size {
-      not (all[branch] > category and shape.is_only_under(item.categories, all[branch]))
-    }
-
-    prove not meets_below(shape, item.categories, category)
-    prove carried(shape, item, category) == 0
   }
 }
 

@@ -66,7 +66,6 @@ pub proof fn enters_by_child(shape: Shape, low: Size, high: Size) {
   }
 
   if low < shape.parents.size {
-    prove shape.is_within(low, low)
     prove every parent in shape.parents[low] {
       if shape.is_within(parent, high) and parent != high {
         any child in 0..shape.parents.size {

@@ -27,9 +27,6 @@ pub proof fn search_is_exact(hierarchy: Hierarchy, found: [Size], category: Size
   claim are_all_within(hierarchy.shape, found, category)
 
   prove every at in 0..found.size { hierarchy.shape.is_within(found[at], category) }
-  prove every each in 0..hierarchy.shape.parents.size {
-    if hierarchy.shape.is_within(each, category) { found.has(each) }
-  }
 }
 
 proof fn adds_nothing(shape: Shape, parents: [Size], category: Size) {
