@@ -13,8 +13,8 @@ import ./core/given {
   are_figures_of, has_category, has_flaw, has_good_names, is_loop, is_too_large,
 }
 import ./core/hierarchy { Hierarchy }
-import ./core/proofs/named { has_same_sums }
 import ./core/proofs/lists { counted_once, sum_over_range }
+import ./core/proofs/named { has_same_sums }
 import ./core/proofs/overlap { branch_excess, item_excess, meets_below, overlap_of }
 import ./core/proofs/search {
   are_all_within, excess_at, only_branches_within_add, only_shared_items_add,
@@ -94,8 +94,7 @@ pub fn Rollup.new(categories: [Category], items: [Item]) -> Rollup fails Problem
   // These add in 128 bits, which would take over 2^64 amounts to overflow.
   claim never panics except [sums.Sums.total, sums.Sums.pass_up, sums.add_to_each]
 
-  // Each category that was given has the right figures, and so does the whole. Nothing else has
-  // any.
+  // Each given category has the right figures, as does the whole, and no other name has any.
   claim if succeeds {
     every category in categories {
       result.figures(category.name) is some(figures)
@@ -109,6 +108,10 @@ pub fn Rollup.new(categories: [Category], items: [Item]) -> Rollup fails Problem
       has_category(categories, name) or result.figures(name) is none
     }
   }
+
+  // The claims of `explain` and `tree` are about the hierarchy that's kept, so it has to be this
+  // one.
+  claim if succeeds { result.hierarchy.stands_for(categories, items) }
 
   // Bad names and loops are always refused, and a refusal names something that's really wrong.
   claim if succeeds { has_good_names(categories, items) }
@@ -144,6 +147,7 @@ pub fn Rollup.new(categories: [Category], items: [Item]) -> Rollup fails Problem
 
 // Returns none if there's no such category.
 pub fn Rollup.figures(self, category: Str) -> Figures? {
+  claim never panics
   claim (result is not none) == @hierarchy.numbers.has(category)
   claim if result is some(figures) {
     is_right(figures, @hierarchy.shape, @hierarchy.numbers[category])
@@ -154,6 +158,7 @@ pub fn Rollup.figures(self, category: Str) -> Figures? {
 
 // The figures of the whole hierarchy, as if it were one more category above the top-level ones.
 pub fn Rollup.whole(self) -> Figures {
+  claim never panics
   claim is_right(result, @hierarchy.shape, top)
 
   @by_number[top]
