@@ -76,13 +76,32 @@ A branch that's a plain tree is summed directly, with one addition for each link
 A shared part costs a step for each link on its separate paths. So the slow case is a very deep hierarchy that's shared throughout: 10,000 categories in 5,000 levels, each under both of those above it, take about a second, and that grows with the square of the depth. `tree_text` indents each level, so for such depths use `tree`.
 
 ## What's proved
-The package first turns names into numbers. These are proved of the numbered hierarchy, for every call that returns:
+These are proved for any categories and items that you give `Rollup.new`. `stet prove --list-claims` lists the claims, and core/given.stet says what their words mean.
+
+**The figures,** of each category and of the whole:
 - An item counts exactly once toward every category above it, and toward no other.
 - An exclusive total has just the items that can't be reached without going through the category.
 - `own` and `children` are the sums described above, and `own + children - overlap` is the total.
-- Amounts are refused as too large only if one of those five figures doesn't fit in an Int.
-- The whole's total is the plain sum of all the items. If no amount is negative, no exclusive total is more than its total, and no total is more than the whole's.
+- The whole's total is the plain sum of all the items. If no amount is negative, a category's total is at least that of any item or child in it, at least its exclusive total, and at most the whole's.
 
-It's checked on every call that the numbered hierarchy has no loop.
+**Refusals:**
+- A loop, a name that's used twice and an unknown category are always refused.
+- Nothing is refused for a problem that it doesn't have. The categories that are named as a loop really form one, and a category that's named for an overflow really has a figure that doesn't fit in an Int.
+- `Rollup.new` always ends. It can't panic, except in the three functions of core/sums.stet that add in 128 bits, where overflow and indexes are checked at run time. `figures` and `whole` can't panic. None of this covers running out of memory.
 
-These are only tested: turning names into numbers, refusing bad names, finding and naming a loop, the explanations, and the display tree and its text. The tests try every way to link four categories for loops. They compare figures, explanations and trees with a plain model, on every loop-free way to link five categories and on generated hierarchies. It isn't proved that a call always ends, or never panics.
+**An explanation,** for every call that returns:
+- Its repeats' excesses add up to the overlap.
+- Each repeat is a real item or category with the right amount, which isn't 0. It's counted at least twice, and `is_own` and `through` say just where.
+
+**The rows of `tree`,** for every call that returns:
+- Each category has one row under each of its parents, or at the top level if it has none. So does each item, unless items are left out. There are no other rows, and each has the right amount and depth.
+- Only a member's first row has rows under it, and all its others point to that one.
+
+## What's only tested
+- The order of the tree's rows, of an explanation's repeats and of the names in `through`.
+- That an explanation lists each repeat once and leaves none out. The proof wouldn't miss two that cancel out.
+- All text: `tree_text`, and the messages of a `Problem` and a `Repeat`.
+- That an overflow names a category with no other overflow below it.
+- That the calls for explanations and trees end, and don't panic.
+
+The tests compare figures, explanations, trees and their text with a plain model, on every loop-free way to link five categories, on generated hierarchies and on very wide ones. They also try every way to link four categories for loops, amounts near the limits of an Int, and names that are nearly alike. test/large.stet runs a million items. No test is large enough to be refused for having over 2^30 categories or links, and the speeds above were measured by hand.
