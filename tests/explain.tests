@@ -1,4 +1,5 @@
 import rollup { Member, Repeat, Rollup }
+import sim
 import ./model
 import ./samples { Sample, Sketch, category, chain, item, shop, small_world, wide_store }
 
@@ -134,3 +135,10 @@ test "the same holds for every hierarchy of five categories" {
 }
 
 test "the same holds with very many parents" { expect_model_agrees(wide_store(40)) }
+
+test "empty shared categories take little memory to explain" {
+  var categories = chain(500)
+  for edit each in categories[1..] { each.parents.push("c0") }
+  totals = Rollup.new(categories, [])
+  expect sim.bytes_allocated(() => { _ = totals.explain("c0") }) < 1_000_000
+}
