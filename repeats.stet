@@ -106,7 +106,7 @@ fn Rollup.shared_branches(self, within: [Size], category: Size) -> List<Repeat> 
   claim result.sum(repeat => repeat.exact_excess())
     == range_list(0, @hierarchy.shape.parents.size)
       .sum(branch => branch_excess(@hierarchy.shape, branch, category))
-  claim every repeat in result { repeat.count() <= 1 or @is_true(repeat, category) }
+  claim every repeat in result { @is_true(repeat, category) and repeat.matters() }
 
   shape = @hierarchy.shape
   var repeats = List<Repeat>()
@@ -147,7 +147,7 @@ fn Rollup.shared_items(self, within: [Size], category: Size) -> List<Repeat> {
   proved require are_all_within(@hierarchy.shape, within, category)
   claim result.sum(repeat => repeat.exact_excess())
     == @hierarchy.shape.items.sum(item => item_excess(@hierarchy.shape, item, category))
-  claim every repeat in result { repeat.count() <= 1 or @is_true(repeat, category) }
+  claim every repeat in result { @is_true(repeat, category) and repeat.matters() }
 
   shape = @hierarchy.shape
   var shared = Set<Size>()

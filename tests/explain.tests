@@ -142,3 +142,24 @@ test "empty shared categories take little memory to explain" {
   totals = Rollup.new(categories, [])
   expect sim.bytes_allocated(() => { _ = totals.explain("c0") }) < 1_000_000
 }
+
+// Returns the bytes that it takes to explain a wide store, which also has `width` categories and
+// `width` items that are under all of its aisles but have no amount.
+fn bytes_to_explain(width: Size, cancels_out: Bool) -> Int {
+  var sample = wide_store(width)
+  for n in 0..width {
+    sample.categories.push(category("c{n}", ["mugs", "store"]))
+    sample.items.push(item("free {n}", 0, ["mugs", "store"]))
+    if cancels_out {
+      sample.items.extend([item("sale {n}", 5, ["c{n}"]), item("refund {n}", -5, ["c{n}"])])
+    }
+  }
+
+  totals = Rollup.new(sample.categories, sample.items)
+  sim.bytes_allocated(() => { _ = totals.explain("store") })
+}
+
+test "the memory for what an explanation leaves out grows no faster than the input" {
+  cancels_out = each(false, true)
+  expect bytes_to_explain(400, cancels_out) < 5 * bytes_to_explain(100, cancels_out)
+}
