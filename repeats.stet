@@ -72,13 +72,6 @@ fn Rollup.repeats_in(self, category: Size) -> List<Repeat> {
   var repeats = @shared_branches(within, category)
   repeats.append(@shared_items(within, category))
   proof overlap.overlap_is_excesses(@hierarchy.shape, category)
-
-  prove repeats.sum(repeat => repeat.exact_excess())
-    == repeats.filter(repeat => repeat.matters()).sum(repeat => repeat.exact_excess())
-  spec all = repeats
-  repeats.retain(repeat => repeat.times() > 1 and repeat.amount != 0)
-  prove repeats == all.filter(repeat => repeat.matters())
-  prove repeats.sum(repeat => repeat.exact_excess()) == overlap_of(@hierarchy.shape, category)
   repeats.sort_with((a, b) => a.excess().abs() > b.excess().abs())
   repeats
 }
@@ -100,7 +93,7 @@ fn Rollup.categories_within(self, category: Size) -> List<Size> {
   within
 }
 
-// Returns an entry for each of these that has several parents, even if it isn't repeated.
+// Returns the repeats among these categories. Only one with several parents can be a repeat.
 fn Rollup.shared_branches(self, within: [Size], category: Size) -> List<Repeat> {
   proved require are_all_within(@hierarchy.shape, within, category)
   claim result.sum(repeat => repeat.exact_excess())
@@ -119,30 +112,35 @@ fn Rollup.shared_branches(self, within: [Size], category: Size) -> List<Repeat> 
       continue
     }
 
-    repeats.push(@branch_repeat(below, category))
+    if @branch_repeat(below, category) is some(repeat) { repeats.push(repeat) }
   }
 
   proof only_branches_within_add(shape, within, category)
   repeats
 }
 
-fn Rollup.branch_repeat(self, branch: Size, category: Size) -> Repeat {
+fn Rollup.branch_repeat(self, branch: Size, category: Size) -> Repeat? {
   proved require category < branch < @hierarchy.names.size
-  claim result.exact_excess() == branch_excess(@hierarchy.shape, branch, category)
-  claim result.count() <= 1 or @is_true(result, category)
+  claim excess_of(result) == branch_excess(@hierarchy.shape, branch, category)
+  claim if result is some(repeat) { @is_true(repeat, category) and repeat.matters() }
+
+  amount = @by_number[branch].exclusive
+  if amount == 0 { return none }
 
   parents = @hierarchy.shape.parents[branch]
   var through = children_on_paths(@hierarchy.shape, parents, category)
   if parents.has(category) { through.push(branch) }
+  if through.size < 2 { return none }
+
   Repeat {
     member: :category(@hierarchy.names[branch]),
-    amount: @by_number[branch].exclusive,
+    amount,
     is_own: false,
     through: @sorted_names(through),
   }
 }
 
-// Returns an entry for each item in these that's in several categories, even if it isn't repeated.
+// Returns the repeats among these categories' items. Only one that's in several can be a repeat.
 fn Rollup.shared_items(self, within: [Size], category: Size) -> List<Repeat> {
   proved require are_all_within(@hierarchy.shape, within, category)
   claim result.sum(repeat => repeat.exact_excess())
@@ -169,23 +167,29 @@ fn Rollup.shared_items(self, within: [Size], category: Size) -> List<Repeat> {
     invariant repeats.sum(repeat => repeat.exact_excess())
       == numbers[..done].sum(each => excess_at(shape, each, category))
 
-    repeats.push(@item_repeat(number, category))
+    if @item_repeat(number, category) is some(repeat) { repeats.push(repeat) }
   }
 
   repeats
 }
 
-fn Rollup.item_repeat(self, number: Size, category: Size) -> Repeat {
+fn Rollup.item_repeat(self, number: Size, category: Size) -> Repeat? {
   proved require number < @hierarchy.item_names.size
-  claim result.exact_excess() == excess_at(@hierarchy.shape, number, category)
-  claim result.count() <= 1 or @is_true(result, category)
+  claim excess_of(result) == excess_at(@hierarchy.shape, number, category)
+  claim if result is some(repeat) { @is_true(repeat, category) and repeat.matters() }
 
   item = @hierarchy.shape.items[number]
+  if item.amount == 0 { return none }
+
+  is_own = item.categories.has(category)
+  through = children_on_paths(@hierarchy.shape, item.categories, category)
+  if Int(is_own) + through.size < 2 { return none }
+
   Repeat {
     member: :item(@hierarchy.item_names[number]),
     amount: item.amount,
-    is_own: item.categories.has(category),
-    through: @sorted_names(children_on_paths(@hierarchy.shape, item.categories, category)),
+    is_own,
+    through: @sorted_names(through),
   }
 }
 
@@ -240,6 +244,10 @@ fn Rollup.sorted_names(self, categories: [Size]) -> List<Text> {
 spec fn Repeat.count(self) -> Int { Int(@is_own) + @through.size }
 
 spec fn Repeat.exact_excess(self) -> Int { max(@count() - 1, 0) * @amount }
+
+spec fn excess_of(repeat: Repeat?) -> Int {
+  if repeat is some(each) { each.exact_excess() } else { 0 }
+}
 
 spec fn Repeat.matters(self) -> Bool { @count() > 1 and @amount != 0 }
 
