@@ -113,3 +113,10 @@ test "input that has only one meaning is accepted" {
   expect refusal([]) is none
   expect refusal([category("b", ["a", "a"]), category("a")], [item("a", 1, ["b", "b"])]) is none
 }
+
+test "an overflow of the children's sum isn't blamed on the amounts, which fit" {
+  categories = [category("store"), category("a", ["store"]), category("b", ["store"])]
+  expect message(categories, [item("huge", 1 << 62, ["a", "b"])]) is some(text)
+    and text.contains("children")
+    and not text.contains("the amounts under 'store' add up")
+}
