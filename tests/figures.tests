@@ -135,14 +135,18 @@ test "an overflow names its category, wherever that is" {
   expect Rollup.new(chain(8), items) fails :overflow(some(name))
 }
 
+fn model_figures(sample: Sample, name: Str) -> List<(Text, i128)> {
+  [
+    ("total", model.total(sample, name)),
+    ("exclusive", model.exclusive(sample, name)),
+    ("own", model.own(sample, name)),
+    ("children", sum_of_totals(sample, model.children_of(sample, name))),
+    ("overlap", model.overlap(sample, name)),
+  ]
+}
+
 fn figures_fit(sample: Sample, name: Str) -> Bool {
-  all_fit([
-    model.total(sample, name),
-    model.exclusive(sample, name),
-    model.own(sample, name),
-    sum_of_totals(sample, model.children_of(sample, name)),
-    model.overlap(sample, name),
-  ])
+  all_fit(model_figures(sample, name).map(((_, sum)) => sum))
 }
 
 fn whole_fits(sample: Sample) -> Bool {
@@ -171,4 +175,25 @@ test "huge amounts are exact, or else a lowest category that overflows is named"
   }
 
   expect_model_agrees(sample)
+}
+
+test "an overflow's message mentions every figure that doesn't fit" {
+  categories = [
+    category("store"),
+    category("a", ["store"]),
+    category("b", ["store"]),
+    category("sale"),
+  ]
+  places: List<List<Text>> = [["store"], ["a"], ["b"], ["a", "b"], ["store", "a"], ["b", "sale"]]
+  items = places.map(place => item(place.join(" "), each(-1, 0, 1) * Int.max_value(), place))
+  sample = Sample { categories, items }
+
+  _ = Rollup.new(categories, items) catch problem {
+    :overflow(some(name)) = problem else return
+    for (figure, sum) in model_figures(sample, name) {
+      expect Int.of(sum) is not none or "{problem}".contains(figure)
+    }
+
+    return
+  }
 }
