@@ -78,8 +78,10 @@ Problem is Shown {
       :unknown_category(item, category) =>
         "the item '{item}' is under '{category}', which isn't a category"
       :too_many_categories => "there are more than 2^30 categories, or links between them"
-      :overflow(some(name)) => "the amounts under '{name}' add up to more than 64 bits can hold"
-      :overflow(none) => "the amounts in the hierarchy add up to more than 64 bits can hold"
+      :overflow(category) => {
+        place = if category is some(name) { "'{name}'" } else { "the whole hierarchy" }
+        "a figure of {place} (total, exclusive, own, children or overlap) doesn't fit in an Int"
+      }
     }
   }
 }

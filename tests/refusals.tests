@@ -101,10 +101,11 @@ test "a name that's only similar to a category's isn't that category" {
 }
 
 test "a refusal for size says what's too large" {
+  ending = "(total, exclusive, own, children or overlap) doesn't fit in an Int"
   expect message(chain(4), [item("a", Int.max_value(), ["c3"]), item("b", 1, ["c3"])])
-    == "the amounts under 'c3' add up to more than 64 bits can hold"
+    == "a figure of 'c3' {ending}"
   expect message([], [item("a", Int.min_value(), []), item("b", -1, [])])
-    == "the amounts in the hierarchy add up to more than 64 bits can hold"
+    == "a figure of the whole hierarchy {ending}"
   expect "{Problem.too_many_categories}"
     == "there are more than 2^30 categories, or links between them"
 }
