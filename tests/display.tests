@@ -1,7 +1,7 @@
 import rollup { Item, Member, Rollup, Row }
 import unicode
 import ./model
-import ./samples { Sample, Sketch, category, chain, shop, small_world, wide_store }
+import ./samples { Sample, Sketch, category, chain, item, shop, small_world, wide_store }
 
 test "the mugs are expanded under gifts, and pointed to from the kitchen" {
   expect shop().tree(with_items: false) == [
@@ -153,4 +153,17 @@ test "the text can leave out the items" {
 
 test "a name can't add a line to the text" {
   expect Rollup.new([category("a\nb")], []).tree_text().lines().size == 3
+}
+
+test "a category's name can't move it under another, or make it an item" {
+  categories = [category("gifts"), category("- sale", ["gifts"]), category("  kitchen")]
+  expect Rollup.new(categories, [item("pan", 5, ["  kitchen"])]).tree_text() == """
+    total  exclusive  overlap
+        0          0        0  gifts
+        0          0        0    '- sale'
+        5          5        0  '  kitchen'
+        5                        - pan
+        5          5        0  (everything)
+
+    """
 }
