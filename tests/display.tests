@@ -167,3 +167,48 @@ test "a category's name can't move it under another, or make it an item" {
 
     """
 }
+
+// What a reader takes a line of the text to be, from the part after its figures.
+data Reading { indent: Size, is_item: Bool, is_pointer: Bool, is_whole: Bool = false }
+
+fn reading_of(label: Str) -> Reading? {
+  (blank, rest) = unicode.split_prefix_where(label, c => c.is_space() or unicode.char_width(c) == 0)
+  if rest.is_empty() { return none }
+  Reading {
+    indent: unicode.display_width(blank),
+    is_item: rest.starts_with("-"),
+    is_pointer: rest.contains(" (see under ") and unicode.trim(rest).ends_with(")"),
+    is_whole: unicode.trim(rest) == "(everything)",
+  }
+}
+
+const name_pieces: List<Text> = [
+  "",
+  "mug",
+  "  ",
+  "\u{a0}",
+  "\u{200b}",
+  "\u{200e}",
+  "\n",
+  "-",
+  "'",
+  " (see under a)",
+  "(everything)",
+]
+
+test "each line of the text reads as its row, whatever the names are" {
+  name = each(name_pieces) + each(name_pieces) + each(name_pieces)
+  categories = [category("a"), category("b"), category(name, ["a", "b"])]
+  totals = Rollup.new(categories, [item(name, 1, [name, "b"])])
+  text = totals.tree_text()
+  lines = text.lines()
+  expect lines.size == totals.tree().size + 2
+
+  for at, row in totals.tree() {
+    expect reading_of(lines[at + 1][lines[0].size + 2..]) == Reading {
+      indent: 2 * row.depth,
+      is_item: row.member is :item(_),
+      is_pointer: row.shown_at is not none,
+    }
+  }
+}
