@@ -28,4 +28,6 @@
   elsewhere has its own entry. A repeat whose amount is 0 is left out.
 - In the display tree, a category's items come before its children, each in the order they were given.
 - A row that points elsewhere still shows its amount, so that the children can be added up by eye.
-- In `tree_text`, a control character in a name is shown as U+FFFD.
+- In `tree_text`, a control character in a name is shown as U+FFFD, and a direction mark is left out.
+- There a name is put in single quotes if it could pass for the layout: if it's empty, begins with a
+  space, a character with no width, `-` or `'`, or has `(see under` or `(everything)` in it.

@@ -117,19 +117,32 @@ pub fn Rollup.tree_text(self, with_items: Bool = true) -> Text {
 
 fn Rollup.cells(self, row: Row, rows: [Row]) -> List<Text> {
   label = "  ".repeat(row.depth) + match row.member {
-    :category(name) => name
-    :item(name) => "- {name}"
+    :category(name) => shown_name(name)
+    :item(name) => "- {shown_name(name)}"
   }
 
   if row.shown_at is some(position) {
     parent = rows[position].parent else panic("what's at the top level has no other place")
-    return [row.amount.with_commas(), "", "", "{label} (see under {rows[parent].member.name()})"]
+    place = shown_name(rows[parent].member.name())
+    return [row.amount.with_commas(), "", "", "{label} (see under {place})"]
   }
 
   match row.member {
     :category(name) => figure_cells(@by_number[@hierarchy.numbers[name]]) + [label]
     :item(_) => [row.amount.with_commas(), "", "", label]
   }
+}
+
+// Quotes a name that could pass for indentation, or for one of the text's own signs.
+fn shown_name(name: Str) -> Text {
+  is_plain = name.chars.first() is some(first)
+    and not first.is_space()
+    and unicode.char_width(first) > 0
+    and first is not '-' | '\''
+    and not name.contains("(see under")
+    and not name.contains("(everything)")
+
+  if is_plain { name } else { "'{name}'" }
 }
 
 fn figure_cells(figures: Figures) -> List<Text> {

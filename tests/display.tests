@@ -212,3 +212,11 @@ test "each line of the text reads as its row, whatever the names are" {
     }
   }
 }
+
+test "a pointer names a category just as that category's own line does" {
+  (name, shown) =
+    each((" a ", "' a '"), ("", "''"), ("'a'", "''a''"), ("$5 men's-wear", "$5 men's-wear"))
+  totals = Rollup.new([category(name), category("b")], [item("mug", 1, [name, "b"])])
+  text = totals.tree_text()
+  expect text.contains("0  {shown}\n") and text.contains("- mug (see under {shown})\n")
+}
