@@ -6,6 +6,14 @@
   common meaning, the items filed directly under it, is reported too, as `own`.
 - **May an amount be negative?** "Whole-number" is taken to allow it, as for a refund. An overlap can
   then be negative, and an exclusive total can be larger than the total.
+- **Should a hierarchy be refused when all its totals fit?** It is, if any other figure doesn't fit
+  in an Int, as when an item of 2^62 is in two children. The alternative is 128-bit figures.
+- **Should messages hide control characters?** The text of a `Problem` or a `Repeat` has each name
+  as it was given, so printing it prints a name's newline or terminal escape. The alternative is to
+  replace them, as `tree_text` does.
+- **Do the slow cases in README.md matter?** They need thousands of levels or parents, and aren't
+  refused. If such input is real or untrusted, the package needs a limit on its work, or to follow
+  the paths once for all that's filed in the same places.
 
 ## Rules that must always hold
 1. An item counts exactly once toward every category above it, however many paths lead there, and

@@ -73,7 +73,17 @@ A loop is named, as in `the categories form a loop: 'gifts' is under 'sale' is u
 ## Speed
 A branch that's a plain tree is summed directly, with one addition for each link. Anything with several parents is tracked separately, but only until its paths meet again. Totaling 100,000 categories and a million items, a quarter of them shared, takes under a second. Nothing recurses, so any depth works.
 
-A shared part costs a step for each link on its separate paths. So the slow case is a very deep hierarchy that's shared throughout: 10,000 categories in 5,000 levels, each under both of those above it, take about a second, and that grows with the square of the depth. `tree_text` indents each level, so for such depths use `tree`.
+A shared part costs a step for each link on its separate paths. So the slow cases are many shared parts whose paths are very long or very wide. Each of these takes four times as much when its sizes double:
+
+| Hierarchy | Call | Cost |
+|-|-|-|
+| 10,000 categories in 5,000 levels, each under both of those above it | `Rollup.new` | 0.7 s |
+| 10,000 items in two categories, one of which is 10,000 levels deep | `Rollup.new` | 0.9 s |
+| 10,000 items in two categories, one of which has 10,000 parents | `Rollup.new` | 4.5 s |
+| One item that's filed in 10,000 categories | `explain`, for all of them | 5 s |
+| 30,000 levels | `tree_text`, which indents each level | 2 GB |
+
+One call of `explain` can take about as long as `Rollup.new` did, or longer if its answer is very large. For great depths, use `tree` in place of `tree_text`.
 
 ## What's proved
 These are proved for any categories and items that you give `Rollup.new`. `stet prove --list-claims` lists the claims, and core/given.stet says what their words mean.
