@@ -52,6 +52,8 @@ pub fn Rollup.explain(self, category: Str) -> List<Repeat>? {
     }
   }
 
+  claim if result is some(repeats) { @has_each_repeat_once(repeats, @hierarchy.numbers[category]) }
+
   @repeats_in(try @hierarchy.numbers.get(category))
 }
 
@@ -59,6 +61,7 @@ pub fn Rollup.explain(self, category: Str) -> List<Repeat>? {
 pub fn Rollup.explain_whole(self) -> List<Repeat> {
   claim result.sum(repeat => repeat.exact_excess()) == @whole().overlap
   claim every repeat in result { @is_true(repeat, top) and repeat.matters() }
+  claim @has_each_repeat_once(result, top)
 
   @repeats_in(top)
 }
@@ -67,6 +70,7 @@ fn Rollup.repeats_in(self, category: Size) -> List<Repeat> {
   proved require category < @hierarchy.names.size
   claim result.sum(repeat => repeat.exact_excess()) == overlap_of(@hierarchy.shape, category)
   claim every repeat in result { @is_true(repeat, category) and repeat.matters() }
+  claim @has_each_repeat_once(result, category)
 
   within = @categories_within(category)
   var repeats = @shared_branches(within, category)
@@ -100,12 +104,22 @@ fn Rollup.shared_branches(self, within: [Size], category: Size) -> List<Repeat> 
     == range_list(0, @hierarchy.shape.parents.size)
       .sum(branch => branch_excess(@hierarchy.shape, branch, category))
   claim every repeat in result { @is_true(repeat, category) and repeat.matters() }
+  claim every member: Member {
+    entries_for(result, member) == Int(member is :category(_) and @is_repeated(member, category))
+  }
 
   shape = @hierarchy.shape
   var repeats = List<Repeat>()
   for done, below in within {
     invariant repeats.sum(repeat => repeat.exact_excess())
       == within[..done].sum(branch => branch_excess(shape, branch, category))
+    invariant every member: Member {
+      entries_for(repeats, member) == Int(
+        member is :category(name)
+          and @is_repeated(member, category)
+          and within[..done].has(@hierarchy.numbers[name])
+      )
+    }
 
     if below == category or shape.parents[below].size == 1 {
       proof plain_branch_adds_nothing(shape, below, category)
@@ -123,6 +137,7 @@ fn Rollup.branch_repeat(self, branch: Size, category: Size) -> Repeat? {
   proved require category < branch < @hierarchy.names.size
   claim excess_of(result) == branch_excess(@hierarchy.shape, branch, category)
   claim if result is some(repeat) { @is_true(repeat, category) and repeat.matters() }
+  claim if result is some(repeat) { repeat.member == :category(@hierarchy.names[branch]) }
 
   amount = @by_number[branch].exclusive
   if amount == 0 { return none }
@@ -146,6 +161,9 @@ fn Rollup.shared_items(self, within: [Size], category: Size) -> List<Repeat> {
   claim result.sum(repeat => repeat.exact_excess())
     == @hierarchy.shape.items.sum(item => item_excess(@hierarchy.shape, item, category))
   claim every repeat in result { @is_true(repeat, category) and repeat.matters() }
+  claim every member: Member {
+    entries_for(result, member) == Int(member is :item(_) and @is_repeated(member, category))
+  }
 
   shape = @hierarchy.shape
   var shared = Set<Size>()
@@ -166,6 +184,11 @@ fn Rollup.shared_items(self, within: [Size], category: Size) -> List<Repeat> {
   for done, number in numbers {
     invariant repeats.sum(repeat => repeat.exact_excess())
       == numbers[..done].sum(each => excess_at(shape, each, category))
+    invariant every member: Member {
+      entries_for(repeats, member) == Int(any each in numbers[..done] {
+        member == :item(@hierarchy.item_names[each]) and excess_at(shape, each, category) != 0
+      })
+    }
 
     if @item_repeat(number, category) is some(repeat) { repeats.push(repeat) }
   }
@@ -177,6 +200,7 @@ fn Rollup.item_repeat(self, number: Size, category: Size) -> Repeat? {
   proved require number < @hierarchy.item_names.size
   claim excess_of(result) == excess_at(@hierarchy.shape, number, category)
   claim if result is some(repeat) { @is_true(repeat, category) and repeat.matters() }
+  claim if result is some(repeat) { repeat.member == :item(@hierarchy.item_names[number]) }
 
   item = @hierarchy.shape.items[number]
   if item.amount == 0 { return none }
@@ -250,6 +274,29 @@ spec fn excess_of(repeat: Repeat?) -> Int {
 }
 
 spec fn Repeat.matters(self) -> Bool { @count() > 1 and @amount != 0 }
+
+spec fn Rollup.has_each_repeat_once(self, repeats: [Repeat], category: Size) -> Bool {
+  every member: Member {
+    entries_for(repeats, member) == Int(@is_repeated(member, category))
+  }
+}
+
+spec fn entries_for(repeats: [Repeat], member: Member) -> Int {
+  repeats.count(repeat => repeat.member == member)
+}
+
+// Whether a member has an amount, is counted more than once, and doesn't belong to one lower
+// category alone.
+spec fn Rollup.is_repeated(self, member: Member, category: Size) -> Bool {
+  shape = @hierarchy.shape
+  match member {
+    :category(name) =>
+      @hierarchy.numbers.get(name) is some(number) and branch_excess(shape, number, category) != 0
+    :item(name) => any number, each in @hierarchy.item_names {
+      each == name and excess_at(shape, number, category) != 0
+    }
+  }
+}
 
 // Whether a repeat has the name and amount of a real category or item, and says just where that's
 // counted.

@@ -91,6 +91,9 @@ pub proof fn only_shared_items_add(
 
   claim shared.sum(number => excess_at(shape, number, category))
     == shape.items.sum(item => item_excess(shape, item, category))
+  claim every number in 0..shape.items.size {
+    shared.has(number) or excess_at(shape, number, category) == 0
+  }
 
   prove every number, item in shape.items {
     shared.has(number) or excess_at(shape, number, category) == 0
