@@ -107,9 +107,10 @@ These are proved for any categories and items that you give `Rollup.new`. `stet 
 **The rows of `tree`,** for every call that returns:
 - Each category has one row under each of its parents, or at the top level if it has none. So does each item, unless items are left out. There are no other rows, and each has the right amount and depth.
 - Only a member's first row has rows under it, and all its others point to that one.
+- A branch's rows stay together, so indenting each row by its depth puts it under its parent.
 
 ## What's only tested
-- The order of the tree's rows, of an explanation's repeats and of the names in `through`.
+- The order of the rows that share a parent, of an explanation's repeats and of the names in `through`.
 - All text: `tree_text`, and the messages of a `Problem` and a `Repeat`.
 - That an overflow names a category with no other overflow below it.
 - That the calls for explanations and trees end, and don't panic.

@@ -29,6 +29,7 @@ pub fn Rollup.tree(self, with_items: Bool = true) -> List<Row> {
 
   claim @has_every_link(result, with_items)
   claim result.all_distinct(row => (row.member, row.parent))
+  claim every at, row in result { is_inside_branch(result[..at], row.depth, row.parent) }
 
   var rows = List<Row>(), first_rows = Map<Node, Size>(), waiting = List<Placement>()
   spec var placed = List<Placement>()
@@ -40,6 +41,12 @@ pub fn Rollup.tree(self, with_items: Bool = true) -> List<Row> {
     invariant every each: Placement {
       placed.count_of(each) + waiting.count_of(each)
         == Int(@is_due(placed, first_rows, each, with_items))
+    }
+
+    invariant every at, row in rows { is_inside_branch(rows[..at], row.depth, row.parent) }
+    invariant every each in waiting { is_inside_branch(rows, each.depth, each.parent) }
+    invariant every j in 0..waiting.size {
+      every i in 0..j { waiting[i].depth <= waiting[j].depth }
     }
 
     position = rows.size
@@ -71,6 +78,14 @@ fn Rollup.add_waiting(
       == (old waiting).count_of(each) + Int(
         each.depth == depth and each.parent == parent and @is_filed(each.node, category, with_items)
       )
+  }
+
+  claim waiting.size >= old waiting.size and every at, each in waiting {
+    if at < old waiting.size {
+      each == (old waiting)[at]
+    } else {
+      each.depth == depth and each.parent == parent
+    }
   }
 
   nodes = @nodes_under(category, with_items)
@@ -172,6 +187,13 @@ spec fn Rollup.is_true_row(self, rows: [Row], at: Int, with_items: Bool) -> Bool
         and row.amount == item.amount
     }
   }
+}
+
+// Whether a row of this depth would be read as `parent`'s, since no row after that one is
+// shallower.
+spec fn is_inside_branch(above: [Row], depth: Size, parent: Size?) -> Bool {
+  at = parent else return true
+  every between in at + 1..above.size { above[between].depth >= depth }
 }
 
 // Whether a row is its member's first, or else points to that one.
