@@ -103,6 +103,7 @@ These are proved for any categories and items that you give `Rollup.new`. `stet 
 - Its repeats' excesses add up to the overlap.
 - Each repeat is a real item or category with the right amount, which isn't 0. It's counted at least twice, and `is_own` and `through` say just where.
 - It has one entry for each item or category whose amount isn't 0, that's counted more than once, and whose paths don't meet again lower down. It has no others.
+- The largest excesses come first, whatever their sign, and the names in `through` are sorted.
 
 **The rows of `tree`,** for every call that returns:
 - Each category has one row under each of its parents, or at the top level if it has none. So does each item, unless items are left out. There are no other rows, and each has the right amount and depth.
@@ -110,7 +111,7 @@ These are proved for any categories and items that you give `Rollup.new`. `stet 
 - A branch's rows stay together, so indenting each row by its depth puts it under its parent.
 
 ## What's only tested
-- The order of the rows that share a parent, of an explanation's repeats and of the names in `through`.
+- The order of the rows that share a parent.
 - All text: `tree_text`, and the messages of a `Problem` and a `Repeat`.
 - That an overflow names a category with no other overflow below it.
 - That the calls for explanations and trees end, and don't panic.

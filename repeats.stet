@@ -53,6 +53,7 @@ pub fn Rollup.explain(self, category: Str) -> List<Repeat>? {
   }
 
   claim if result is some(repeats) { @has_each_repeat_once(repeats, @hierarchy.numbers[category]) }
+  claim if result is some(repeats) { are_in_order(repeats) }
 
   @repeats_in(try @hierarchy.numbers.get(category))
 }
@@ -62,6 +63,7 @@ pub fn Rollup.explain_whole(self) -> List<Repeat> {
   claim result.sum(repeat => repeat.exact_excess()) == @whole().overlap
   claim every repeat in result { @is_true(repeat, top) and repeat.matters() }
   claim @has_each_repeat_once(result, top)
+  claim are_in_order(result)
 
   @repeats_in(top)
 }
@@ -71,14 +73,19 @@ fn Rollup.repeats_in(self, category: Size) -> List<Repeat> {
   claim result.sum(repeat => repeat.exact_excess()) == overlap_of(@hierarchy.shape, category)
   claim every repeat in result { @is_true(repeat, category) and repeat.matters() }
   claim @has_each_repeat_once(result, category)
+  claim are_in_order(result)
 
   within = @categories_within(category)
   var repeats = @shared_branches(within, category)
   repeats.append(@shared_items(within, category))
   proof overlap.overlap_is_excesses(@hierarchy.shape, category)
-  repeats.sort_with((a, b) => a.excess().abs() > b.excess().abs())
+  repeats.sort_with(is_larger)
+  prove repeats.sorted(is_larger)
+  prove every repeat in repeats { repeat.matters() }
   repeats
 }
+
+fn is_larger(a: Repeat, b: Repeat) -> Bool { a.excess().abs() > b.excess().abs() }
 
 // Returns the category and all that are under it, nearest first.
 fn Rollup.categories_within(self, category: Size) -> List<Size> {
@@ -247,7 +254,7 @@ fn children_on_paths(shape: Shape, starts: [Size], category: Size) -> List<Size>
 }
 
 fn Rollup.sorted_names(self, categories: [Size]) -> List<Text> {
-  claim result.size == categories.size
+  claim result.size == categories.size and result.is_sorted()
   claim every category in categories {
     category < @hierarchy.names.size and result.has(@hierarchy.names[category])
   }
@@ -274,6 +281,12 @@ spec fn excess_of(repeat: Repeat?) -> Int {
 }
 
 spec fn Repeat.matters(self) -> Bool { @count() > 1 and @amount != 0 }
+
+spec fn are_in_order(repeats: [Repeat]) -> Bool {
+  every at in 1..repeats.size {
+    repeats[at - 1].exact_excess().abs() >= repeats[at].exact_excess().abs()
+  }
+}
 
 spec fn Rollup.has_each_repeat_once(self, repeats: [Repeat], category: Size) -> Bool {
   every member: Member {
@@ -316,10 +329,12 @@ spec fn Rollup.is_true(self, repeat: Repeat, category: Size) -> Bool {
   }
 }
 
-// Whether these are the names of the children of `category` that are at or above any of `starts`.
+// Whether these are the sorted names of the children of `category` that are at or above any of
+// `starts`.
 spec fn Rollup.are_children_over(self, names: [Text], starts: [Size], category: Size) -> Bool {
   shape = @hierarchy.shape
   names.all_distinct(name => name)
+    and (every at in 1..names.size { names[at - 1] <= names[at] })
     and (every name in names { @hierarchy.numbers.has(name) })
     and every child in 1..shape.parents.size {
       names.has(@hierarchy.names[child])
