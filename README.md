@@ -97,7 +97,7 @@ These are proved for any categories and items that you give `Rollup.new`. `stet 
 **Refusals:**
 - A loop, a name that's used twice and an unknown category are always refused.
 - Nothing is refused for a problem that it doesn't have. The categories that are named as a loop really form one, and a category that's named for an overflow really has a figure that doesn't fit in an Int.
-- `Rollup.new` always ends. It can't panic, except in the three functions of core/sums.stet that add in 128 bits, where overflow and indexes are checked at run time. `figures` and `whole` can't panic. None of this covers running out of memory.
+- `Rollup.new` always ends. It can't panic, except in the three functions of core/sums.stet that add in 128 bits, where overflow and indexes are checked at run time. `figures`, `whole` and `tree` can't panic. Nor can an explanation, except at one index in its search for the categories below, which is checked at run time. None of this covers running out of memory.
 
 **An explanation,** for every call that returns:
 - Its repeats' excesses add up to the overlap.
@@ -114,6 +114,6 @@ These are proved for any categories and items that you give `Rollup.new`. `stet 
 - The order of the rows that share a parent.
 - All text: `tree_text`, and the messages of a `Problem` and a `Repeat`.
 - That an overflow names a category with no other overflow below it.
-- That the calls for explanations and trees end, and don't panic.
+- That the calls for explanations and trees end, and that `tree_text` doesn't panic.
 
 The tests compare figures, explanations, trees and their text with a plain model, on every loop-free way to link five categories, on generated hierarchies and on very wide ones. They also try every way to link four categories for loops, amounts near the limits of an Int, and names that are nearly alike. test/large.stet runs a million items. No test is large enough to be refused for having over 2^30 categories or links, and the speeds above were measured by hand.

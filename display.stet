@@ -23,6 +23,7 @@ type Placement { node: Node, depth: Size, parent: Size? }
 // A category is followed by its items and then its children, in the order that they were given. A
 // shared branch is expanded where it first appears, and its other rows point there.
 pub fn Rollup.tree(self, with_items: Bool = true) -> List<Row> {
+  claim never panics
   claim every at in 0..result.size {
     @is_true_row(result, at, with_items) and points_to_first(result, at)
   }
@@ -49,6 +50,7 @@ pub fn Rollup.tree(self, with_items: Bool = true) -> List<Row> {
       every i in 0..j { waiting[i].depth <= waiting[j].depth }
     }
 
+    prove @is_due(placed, first_rows, next, with_items)
     position = rows.size
     shown_at: Size? = first_rows.get(next.node)
     rows.push(@row(next, shown_at))
@@ -73,6 +75,8 @@ fn Rollup.add_waiting(
   parent: Size?,
   with_items: Bool,
 ) {
+  proved require category < @hierarchy.names.size
+  claim never panics
   claim every each: Placement {
     waiting.count_of(each)
       == (old waiting).count_of(each) + Int(
@@ -101,6 +105,7 @@ fn Rollup.add_waiting(
 }
 
 fn Rollup.nodes_under(self, category: Size, with_items: Bool) -> List<Node> {
+  proved require category < @hierarchy.names.size
   claim result.all_distinct(node => node)
   claim every node: Node { result.has(node) == @is_filed(node, category, with_items) }
 
@@ -110,6 +115,11 @@ fn Rollup.nodes_under(self, category: Size, with_items: Bool) -> List<Node> {
 }
 
 fn Rollup.row(self, placement: Placement, shown_at: Size?) -> Row {
+  proved require match placement.node {
+    :category(number) => number < @hierarchy.names.size
+    :item(number) => number < @hierarchy.item_names.size
+  }
+
   claim @is_row_of(result, placement) and result.shown_at == shown_at
 
   (member, amount) = match placement.node {

@@ -45,6 +45,7 @@ Repeat is Shown {
 // add up to its overlap, and the largest come first, whatever their sign. It returns none if
 // there's no such category. At worst, a call takes about as long as `Rollup.new` did.
 pub fn Rollup.explain(self, category: Str) -> List<Repeat>? {
+  claim never panics except [Rollup.categories_within]
   claim (result is not none) == (@figures(category) is not none)
   claim if result is some(repeats) and @figures(category) is some(figures) {
     repeats.sum(repeat => repeat.exact_excess()) == figures.overlap and every repeat in repeats {
@@ -60,6 +61,7 @@ pub fn Rollup.explain(self, category: Str) -> List<Repeat>? {
 
 // Says why the top-level categories don't add up to the whole.
 pub fn Rollup.explain_whole(self) -> List<Repeat> {
+  claim never panics except [Rollup.categories_within]
   claim result.sum(repeat => repeat.exact_excess()) == @whole().overlap
   claim every repeat in result { @is_true(repeat, top) and repeat.matters() }
   claim @has_each_repeat_once(result, top)
@@ -92,6 +94,7 @@ fn Rollup.categories_within(self, category: Size) -> List<Size> {
   proved require category < @hierarchy.names.size
   claim are_all_within(@hierarchy.shape, result, category)
 
+  // This index stays guarded, since `reachable` doesn't claim what it passes to the closure.
   found = graph.reachable([category], each => @hierarchy.children[each])
   within = found.keys()
   prove every each in within { each < @hierarchy.children.size }
