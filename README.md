@@ -97,7 +97,7 @@ These are proved for any categories and items that you give `Rollup.new`. `stet 
 **Refusals:**
 - A loop, a name that's used twice and an unknown category are always refused.
 - Nothing is refused for a problem that it doesn't have. The categories that are named as a loop really form one, and a category that's named for an overflow really has a figure that doesn't fit in an Int.
-- `Rollup.new` always ends. It can't panic, except in the three functions of core/sums.stet that add in 128 bits, where overflow and indexes are checked at run time. `figures`, `whole` and `tree` can't panic. Nor can an explanation, except at one index in its search for the categories below, which is checked at run time. None of this covers running out of memory.
+- `Rollup.new` always ends. It can't panic, unless a sum overflows 128 bits, which is checked at run time. `figures`, `whole` and `tree` can't panic. Nor can an explanation, except at one index in its search for the categories below, which is checked at run time. None of this covers running out of memory.
 
 **An explanation,** for every call that returns:
 - Its repeats' excesses add up to the overlap.

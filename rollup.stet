@@ -93,8 +93,8 @@ pub type Rollup { hierarchy: Hierarchy, by_number: List<Figures> }
 pub fn Rollup.new(categories: [Category], items: [Item]) -> Rollup fails Problem {
   claim terminates
 
-  // These add in 128 bits, which would take over 2^64 amounts to overflow.
-  claim never panics except [sums.Sums.total, sums.Sums.pass_up, sums.add_to_each]
+  // That adds in 128 bits, which would take over 2^64 amounts to overflow.
+  claim never panics except [sums.add]
 
   // Each given category has the right figures, as does the whole, and no other name has any.
   claim if succeeds {

@@ -57,7 +57,7 @@ pub fn Sums.new(shape: Shape) -> Sums {
   sums
 }
 
-pub fn Sums.total(self, category: Size) -> i128 { @exclusive[category] + @shared[category] }
+pub fn Sums.total(self, category: Size) -> i128 { add(@exclusive[category], @shared[category]) }
 
 pub spec fn Sums.fits(self, shape: Shape) -> Bool {
   @exclusive.size == shape.parents.size and @shared.size == shape.parents.size
@@ -79,13 +79,14 @@ fn Sums.pass_up(edit self, shape: Shape, parents: [Size], amount: i128) {
     meeting = paths.meeting
   }
 
-  @exclusive[meeting] += amount
+  @exclusive[meeting] = add(@exclusive[meeting], amount)
 
   // From the meeting upward, the amount travels with all else that the meeting holds.
   proof add_to_held(shape, old @exclusive, @exclusive, meeting)
 }
 
 pub fn add_to_each(edit sums: List<i128>, categories: [Size], amount: i128) {
+  proved require every category in categories { category < sums.size }
   claim sums.size == old sums.size
   claim if are_distinct(categories) {
     every category in 0..sums.size {
@@ -93,5 +94,8 @@ pub fn add_to_each(edit sums: List<i128>, categories: [Size], amount: i128) {
     }
   }
 
-  for category in categories { sums[category] += amount }
+  for category in categories { sums[category] = add(sums[category], amount) }
 }
+
+// This is a function of its own so that its overflow is the only panic that `Rollup.new` allows.
+fn add(sum: i128, amount: i128) -> i128 { sum + amount }
