@@ -102,7 +102,7 @@ These are proved for any categories and items that you give `Rollup.new`. `stet 
 **An explanation,** for every call that returns:
 - Its repeats' excesses add up to the overlap.
 - Each repeat is a real item or category with the right amount, which isn't 0. It's counted at least twice, and `is_own` and `through` say just where.
-- It has one entry for each item or category whose amount isn't 0, that's counted more than once, and whose paths don't meet again lower down. It has no others.
+- It has one entry for each item or category whose amount isn't 0, that's counted more than once, and that doesn't belong to one lower category alone. It has no others.
 - The largest excesses come first, whatever their sign, and the names in `through` are sorted.
 
 **The rows of `tree`,** for every call that returns:
@@ -116,4 +116,4 @@ These are proved for any categories and items that you give `Rollup.new`. `stet 
 - That an overflow names a category with no other overflow below it.
 - That the calls for explanations and trees end, and that `tree_text` doesn't panic.
 
-The tests compare figures, explanations, trees and their text with a plain model, on every loop-free way to link five categories, on generated hierarchies and on very wide ones. They also try every way to link four categories for loops, amounts near the limits of an Int, and names that are nearly alike. test/large.stet runs a million items. No test is large enough to be refused for having over 2^30 categories or links, and the speeds above were measured by hand.
+The tests compare figures, explanations, trees and their text with a plain model, on every loop-free way to link five categories, on generated hierarchies and on very wide ones. They also try every way to link four categories for loops, amounts near the limits of an Int, and names that are nearly alike or look like the text's layout. test/large.stet runs a million items. No test is large enough to be refused for having over 2^30 categories or links, and the speeds above were measured by hand.

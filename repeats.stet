@@ -43,7 +43,8 @@ Repeat is Shown {
 
 // Says why a category's own items and its children don't add up to its total. The repeats' excesses
 // add up to its overlap, and the largest come first, whatever their sign. It returns none if
-// there's no such category. At worst, a call takes about as long as `Rollup.new` did.
+// there's no such category. A call can take about as long as `Rollup.new` did, or longer if its
+// answer is very large.
 pub fn Rollup.explain(self, category: Str) -> List<Repeat>? {
   claim never panics except [Rollup.categories_within]
   claim (result is not none) == (@figures(category) is not none)
