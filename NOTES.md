@@ -1,19 +1,7 @@
 # Notes
 
 ## Open questions
-- **What is an exclusive total?** SPEC.md doesn't say. Here it's the items that belong to a category
-  alone: every path from the top of the hierarchy to the item goes through that category. The other
-  common meaning, the items filed directly under it, is reported too, as `own`.
-- **May an amount be negative?** "Whole-number" is taken to allow it, as for a refund. An overlap can
-  then be negative, and an exclusive total can be larger than the total.
-- **Should a hierarchy be refused when all its totals fit?** It is, if any other figure doesn't fit
-  in an Int, as when an item of 2^62 is in two children. The alternative is 128-bit figures.
-- **Should messages hide control characters?** The text of a `Problem` or a `Repeat` has each name
-  as it was given, so printing it prints a name's newline or terminal escape. The alternative is to
-  replace them, as `tree_text` does.
-- **Do the slow cases in README.md matter?** They need thousands of levels or parents, and aren't
-  refused. If such input is real or untrusted, the package needs a limit on its work, or to follow
-  the paths once for all that's filed in the same places.
+None.
 
 ## Rules that must always hold
 1. An item counts exactly once toward every category above it, however many paths lead there, and
@@ -25,8 +13,22 @@
 6. The display tree leaves nothing out, expands each shared branch once, and points to that place
    from every other.
 7. A figure is exact, or else the input is refused. Nothing is wrapped, rounded or dropped.
+8. A listing has exactly the items that its figure counts, and adds up to that figure.
+9. In a comparison, every item under a chosen category is in exactly one part, and no other item is
+   in any. So the parts add up to the comparison's total, and those that name a category add up to
+   that category's total.
+10. A narrowed hierarchy has exactly the items that meet its conditions, and keeps all these rules.
 
 ## Other rules
+- An exclusive total is the items that belong to a category alone: every path from the top to them
+  goes through it. The items that are filed directly under it are reported as `own`.
+- An amount may be negative, as for a refund. An overlap can then be negative, and an exclusive total
+  can be larger than the total.
+- Input is refused when any figure doesn't fit in an Int, even if all its totals do, as when an item
+  of 2^62 is in two children.
+- Messages, and the text of a repeat or a part, give each name as it came, even with a newline or a
+  terminal escape in it. Only `tree_text` replaces those.
+- The slow cases that README.md lists are accepted. There's no limit on the work that a call does.
 - Names are compared exactly, so case and spaces matter. An item may have the same name as a category.
 - Categories may be given in any order. Naming a parent twice is the same as naming it once.
 - An item that's in no category counts only toward the whole, and is shown at the top level.
@@ -39,3 +41,5 @@
 - In `tree_text`, a control character in a name is shown as U+FFFD, and a direction mark is left out.
 - There a name is put in single quotes if it could pass for the layout: if it's empty, begins with a
   space, a character with no width, `-` or `'`, or has `(see under` or `(everything)` in it.
+- A comparison or a narrowing with an unknown category is refused for that, and not for size.
+- A part's text has commas in its count of items too, as in `in 1,200 items`.
