@@ -3,7 +3,7 @@
 
 pub module
 
-part display, repeats, proofs/tree
+part display, listing, repeats, proofs/tree
 
 import graph
 import unicode
@@ -22,6 +22,7 @@ import ./core/proofs/search {
 }
 import ./core/shape { Shape, are_distinct, top }
 import ./core/sums
+import ./core/under { marked, only_under, under_any }
 
 // A category with no parents is at the top level. Its parents may come later in the list.
 pub data Category { name: Text, parents: List<Text> = [] }

@@ -1,6 +1,6 @@
 // A slow, plain version of the rules, which works on names and calls nothing of the package's.
 // Its sums are wider than an amount, so it knows the figures that the package has to refuse.
-import rollup { Item }
+import rollup { Item, ListedItem }
 import ./samples { Sample }
 
 // Returns the categories that can be reached by going down from `starts`, but not into `avoided`.
@@ -62,4 +62,18 @@ pub fn overlap(sample: Sample, name: Str) -> i128 {
     times = Int(item.categories.has(name)) + branches.count(branch => branch.has(item))
     (times - 1) * i128(item.amount)
   })
+}
+
+// The items that couldn't be reached from the top any more, if all these categories were closed
+// off.
+pub fn items_only_under(sample: Sample, names: [Text]) -> List<Item> {
+  rest = Sample { ..sample, categories: sample.categories.filter(each => not names.has(each.name)) }
+  still_open = reached(rest, top_level(rest))
+  sample.items.filter(
+    item => not item.categories.is_empty() and not item.categories.any(each => still_open.has(each))
+  )
+}
+
+pub fn listed(items: [Item]) -> List<ListedItem> {
+  items.map(item => ListedItem { name: item.name, amount: item.amount })
 }

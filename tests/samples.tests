@@ -1,6 +1,6 @@
 // Hierarchies that several test files use.
 import random
-import rollup { Category, Item, Rollup }
+import rollup { Category, Item, ListedItem, Rollup }
 
 pub fn category(name: Str, parents: List<Text> = []) -> Category { Category { name, parents } }
 
@@ -49,10 +49,34 @@ pub fn shop() -> Rollup {
   Rollup.new(categories, items)
 }
 
+// The sale is at the top level beside the store, and the voucher is in no category.
+pub fn shop_with_sale() -> Sample {
+  Sample {
+    categories: [
+      category("store"),
+      category("sale"),
+      category("gifts", ["store"]),
+      category("kitchen", ["store"]),
+      category("mugs", ["gifts", "kitchen"]),
+    ],
+    items: [
+      item("candle", 120, ["gifts"]),
+      item("pan", 450, ["kitchen", "sale"]),
+      item("apron", 80, ["gifts", "kitchen"]),
+      item("blue mug", 200, ["mugs", "sale"]),
+      item("voucher", 50, []),
+    ],
+  }
+}
+
+pub fn names_of(items: [ListedItem]) -> List<Text> { items.map(each => each.name) }
+
 // What a test generates. Each pick chooses a parent from the categories that came earlier.
 pub data Sketch { parent_picks: List<List<u8>>, item_picks: List<(i32, List<u8>)>, seed: u8 }
 
 pub data Sample { categories: List<Category>, items: List<Item> }
+
+pub fn Sample.totals(self) -> Rollup { Rollup.new(@categories, @items) }
 
 // Returns a hierarchy with no loop, in shuffled order. The seed also limits how many parents
 // anything has, since plain branches would otherwise be rare.
