@@ -3,11 +3,12 @@
 
 pub module
 
-part display, listing, repeats, proofs/tree
+part choosing, comparing, display, listing, repeats, proofs/tree
 
 import graph
 import unicode
 import ./core/climb { climb }
+import ./core/combinations { Group, groups_of }
 import ./core/figures { are_right, figures_of, is_right }
 import ./core/given {
   are_figures_of, has_category, has_flaw, has_good_names, is_loop, is_too_large,
@@ -22,7 +23,7 @@ import ./core/proofs/search {
 }
 import ./core/shape { Shape, are_distinct, top }
 import ./core/sums
-import ./core/under { marked, only_under, under_any }
+import ./core/under { amount_of, marked, only_under, under_any }
 
 // A category with no parents is at the top level. Its parents may come later in the list.
 pub data Category { name: Text, parents: List<Text> = [] }

@@ -40,3 +40,8 @@ pub fn marked(is_marked: [Bool]) -> List<Size> {
 
   numbers
 }
+
+// Adds up these items. The sum is wider than an amount, so that their order doesn't matter.
+pub fn amount_of(shape: Shape, numbers: [Size]) -> i128 {
+  numbers.sum(number => i128(shape.items[number].amount))
+}

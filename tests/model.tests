@@ -1,6 +1,6 @@
 // A slow, plain version of the rules, which works on names and calls nothing of the package's.
 // Its sums are wider than an amount, so it knows the figures that the package has to refuse.
-import rollup { Item, ListedItem }
+import rollup { Comparison, Item, ListedItem, Part }
 import ./samples { Sample }
 
 // Returns the categories that can be reached by going down from `starts`, but not into `avoided`.
@@ -77,3 +77,37 @@ pub fn items_only_under(sample: Sample, names: [Text]) -> List<Item> {
 pub fn listed(items: [Item]) -> List<ListedItem> {
   items.map(item => ListedItem { name: item.name, amount: item.amount })
 }
+
+// Returns none if a figure or a part's amount doesn't fit in an Int.
+pub fn comparison(sample: Sample, names: [Text]) -> Comparison? {
+  var chosen = List<Text>()
+  for name in names { chosen.push_unique(name) }
+
+  under = Map.of(chosen, name => (name, items_under(sample, name)))
+  counted = sample.items.filter(item => not chosen_over(under, item).is_empty())
+  var parts = List<Part>()
+  for item in counted {
+    categories = chosen_over(under, item)
+    if parts.any(part => part.categories == categories) { continue }
+
+    items = counted.filter(other => chosen_over(under, other) == categories)
+    amount = try Int.of(amount_of(items))
+    ahead = parts.count(part => i128(part.amount).abs() >= i128(amount).abs())
+    parts.insert(ahead, Part { categories, items: listed(items), amount })
+  }
+
+  sum = chosen.sum(name => total(sample, name))
+  Comparison {
+    total: try Int.of(amount_of(counted)),
+    exclusive: try Int.of(amount_of(items_only_under(sample, chosen))),
+    sum: try Int.of(sum),
+    overlap: try Int.of(sum - amount_of(counted)),
+    parts,
+  }
+}
+
+fn chosen_over(under: Map<Text, List<Item>>, item: Item) -> List<Text> {
+  under.keys().filter(name => under[name].has(item))
+}
+
+fn amount_of(items: [Item]) -> i128 { items.sum(item => i128(item.amount)) }

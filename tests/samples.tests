@@ -96,7 +96,7 @@ pub fn Sketch.sample(self) -> Sample {
   Sample { categories, items }
 }
 
-fn picked(categories: [Category], picks: [u8]) -> List<Text> {
+pub fn picked(categories: [Category], picks: [u8]) -> List<Text> {
   if categories.is_empty() { return [] }
   picks.map(pick => categories[Int(pick) % categories.size].name)
 }
@@ -113,7 +113,7 @@ pub fn small_world(links: Size) -> Sample {
   Sample { categories, items: List.filled_by(32, set => item("i{set}", 1 << set, names_in(set))) }
 }
 
-fn names_in(set: Int) -> List<Text> {
+pub fn names_in(set: Int) -> List<Text> {
   var names = List<Text>()
   for n in 0..5 {
     if ((set >> n) & 1) == 1 { names.push("c{n}") }

@@ -1,0 +1,28 @@
+// Looks up the categories that a caller chose, and says why a question about them is refused.
+
+part of rollup
+
+pub type Refusal =
+  | unknown_category(Text)
+  // One of a comparison's figures, or the amount of one of its parts, doesn't fit in an Int.
+  | comparison_overflow
+
+Refusal is Shown {
+  fn text(self) -> Text {
+    match self {
+      :unknown_category(name) => "'{name}' isn't a category"
+      :comparison_overflow => "a figure of the comparison (total, exclusive, sum, overlap or a part) doesn't fit in an Int"
+    }
+  }
+}
+
+// Returns the numbers of these categories, each once, at the first place where it was chosen.
+fn Rollup.chosen_numbers(self, names: [Text]) -> List<Size> fails Refusal {
+  var numbers = Set<Size>()
+  for name in names {
+    number = @hierarchy.numbers.get(name) else fail :unknown_category(name)
+    numbers.add(number)
+  }
+
+  numbers.keys()
+}

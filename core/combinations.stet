@@ -1,0 +1,52 @@
+// Works out just which of some chosen categories each item is under. A combination is a set of
+// positions in the chosen list, with a bit for each, so a link costs one step for every 64 of them.
+
+import bitset { BitSet }
+import ./shape { Shape }
+import ./under { amount_of, marked, under_any }
+
+// The items that are under the chosen categories at these positions, and under no other chosen one.
+pub data Group { positions: List<Size>, items: List<Size>, amount: i128 }
+
+// Splits the items that are under any chosen category, by which of those they're under. The largest
+// groups come first.
+pub fn groups_of(shape: Shape, chosen: [Size]) -> List<Group> {
+  above = chosen_above(shape, chosen)
+  by_combination = marked(under_any(shape, chosen))
+    .group_by(number => copy union_of(above, shape.items[number].categories).key())
+  var groups = by_combination.map((key, items) => Group {
+    positions: BitSet.of_words(key).list(),
+    items,
+    amount: amount_of(shape, items),
+  })
+
+  groups.sort_with(comes_first)
+  groups
+}
+
+fn comes_first(a: Group, b: Group) -> Bool {
+  if a.amount.abs() == b.amount.abs() {
+    a.items[0] < b.items[0]
+  } else {
+    a.amount.abs() > b.amount.abs()
+  }
+}
+
+// Returns the combination that's at or above each category.
+fn chosen_above(shape: Shape, chosen: [Size]) -> List<BitSet> {
+  var above = List.filled(shape.parents.size, BitSet.new())
+  for position, category in chosen { above[category].add(position) }
+  for category, parents in shape.parents {
+    inherited = union_of(above, parents)
+    above[category].add_all(inherited)
+  }
+
+  above
+}
+
+fn union_of(above: [BitSet], categories: [Size]) -> BitSet {
+  var union = BitSet.new()
+  for category in categories { union.add_all(above[category]) }
+
+  union
+}
