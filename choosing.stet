@@ -6,12 +6,15 @@ pub type Refusal =
   | unknown_category(Text)
   // One of a comparison's figures, or the amount of one of its parts, doesn't fit in an Int.
   | comparison_overflow
+  // After narrowing, one of this category's figures doesn't fit. It's none for the whole's.
+  | overflow(category: Text?)
 
 Refusal is Shown {
   fn text(self) -> Text {
     match self {
       :unknown_category(name) => "'{name}' isn't a category"
       :comparison_overflow => "a figure of the comparison (total, exclusive, sum, overlap or a part) doesn't fit in an Int"
+      :overflow(category) => "{Problem.overflow(category)}"
     }
   }
 }

@@ -3,12 +3,12 @@
 
 pub module
 
-part choosing, comparing, display, listing, repeats, proofs/tree
+part choosing, comparing, display, listing, narrowing, repeats, proofs/tree
 
 import graph
 import unicode
 import ./core/climb { climb }
-import ./core/combinations { Group, groups_of }
+import ./core/combinations { Group, groups_of, under_all }
 import ./core/figures { are_right, figures_of, is_right }
 import ./core/given {
   are_figures_of, has_category, has_flaw, has_good_names, is_loop, is_too_large,
@@ -142,10 +142,7 @@ pub fn Rollup.new(categories: [Category], items: [Item]) -> Rollup fails Problem
     named.sums_agree(hierarchy, categories, items, number)
   }
 
-  by_number = figures_of(hierarchy.shape) catch e {
-    fail :overflow(if e.category == top { none } else { hierarchy.names[e.category] })
-  }
-
+  by_number = figures_of(hierarchy.shape) catch e { fail :overflow(hierarchy.name_of(e.category)) }
   Rollup { hierarchy, by_number }
 }
 

@@ -32,6 +32,13 @@ fn comes_first(a: Group, b: Group) -> Bool {
   }
 }
 
+// Says of each item whether it's under every chosen category.
+pub fn under_all(shape: Shape, chosen: [Size]) -> List<Bool> {
+  above = chosen_above(shape, chosen)
+  all_chosen = BitSet.new().complement(chosen.size)
+  shape.items.map(item => union_of(above, item.categories).has_all(all_chosen))
+}
+
 // Returns the combination that's at or above each category.
 fn chosen_above(shape: Shape, chosen: [Size]) -> List<BitSet> {
   var above = List.filled(shape.parents.size, BitSet.new())

@@ -115,6 +115,24 @@ pub fn Hierarchy.new(categories: [Category], items: [Item]) -> Hierarchy fails P
   }
 }
 
+// Returns the same categories and links, with just these items.
+pub fn Hierarchy.with_items(self, kept: [Size]) -> Hierarchy {
+  shape = Shape { parents: @shape.parents, items: kept.map(number => @shape.items[number]) }
+  Hierarchy {
+    shape,
+    numbers: @numbers,
+    names: @names,
+    item_names: kept.map(number => @item_names[number]),
+    children: @children,
+    items: items_by_category(shape),
+  }
+}
+
+// Returns none for the top, which stands for the whole hierarchy.
+pub fn Hierarchy.name_of(self, category: Size) -> Text? {
+  if category == top { none } else { @names[category] }
+}
+
 // Numbers the categories from 1, in the order of these positions.
 fn number_in_order(categories: [Category], order: [Size]) -> (Map<Text, Size>, List<Text>) {
   proved require categories.all_distinct(category => category.name)

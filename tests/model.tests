@@ -111,3 +111,20 @@ fn chosen_over(under: Map<Text, List<Item>>, item: Item) -> List<Text> {
 }
 
 fn amount_of(items: [Item]) -> i128 { items.sum(item => i128(item.amount)) }
+
+pub fn narrowed(sample: Sample, any_of: [Text], all_of: [Text], without: [Text]) -> Sample {
+  var items = copy sample.items
+  if not any_of.is_empty() {
+    wanted = any_of.flat_map(name => items_under(sample, name))
+    items.retain(item => wanted.has(item))
+  }
+
+  for name in all_of {
+    needed = items_under(sample, name)
+    items.retain(item => needed.has(item))
+  }
+
+  unwanted = without.flat_map(name => items_under(sample, name))
+  items.retain(item => not unwanted.has(item))
+  Sample { categories: sample.categories, items }
+}
