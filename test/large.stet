@@ -3,6 +3,7 @@ import rollup { Category, Item, Rollup }
 
 const category_count = 100_000
 const item_count = 1_000_000
+const chosen_count = 1000
 
 // Each category has up to eight children, and every tenth has a second parent.
 fn category(n: Int) -> Category {
@@ -25,6 +26,32 @@ fn check(holds: Bool, what: Str) {
   if not holds { fail Wrong { what } }
 }
 
+fn check_listing(totals: Rollup) {
+  figures = totals.figures("c1") else fail Wrong { what: "a branch's figures" }
+  items = totals.list("c1") else fail Wrong { what: "a branch's listing" }
+  check(items.sum(each => each.amount) == figures.total, "the listing")
+
+  exclusive = totals.list("c1", only_exclusive: true) else fail Wrong { what: "a branch's listing" }
+  check(exclusive.sum(each => each.amount) == figures.exclusive, "the exclusive listing")
+  check(totals.list_whole().size == item_count, "the whole's listing")
+}
+
+// The chosen categories are the highest ones below the root, so most items are under several.
+fn check_choosing(totals: Rollup) {
+  chosen = List.filled_by(chosen_count, n => "c{n + 1}")
+  comparison = totals.compare(chosen)
+  check(comparison.parts.sum(part => part.amount) == comparison.total, "the parts' amounts")
+  check(
+    comparison.parts.sum(part => part.amount * part.categories.size) == comparison.sum,
+    "the parts' categories",
+  )
+
+  check(totals.narrow(any_of: chosen).whole().total == comparison.total, "narrowing to any")
+  check(totals.narrow(all_of: chosen).list_whole().is_empty(), "narrowing to all")
+  rest = totals.whole().total - comparison.total
+  check(totals.narrow(without: chosen).whole().total == rest, "narrowing to without")
+}
+
 fn main() {
   categories = List.filled_by(category_count, n => category(n))
   items = List.filled_by(item_count, n => item(n))
@@ -39,4 +66,7 @@ fn main() {
   rows = totals.tree()
   check(rows.count(row => row.shown_at is none) == category_count + item_count, "the tree")
   check(totals.tree_text().count("\n") == rows.size + 2, "the text")
+
+  check_listing(totals)
+  check_choosing(totals)
 }
