@@ -14,6 +14,7 @@ import ./core/given {
   are_figures_of, has_category, has_flaw, has_good_names, is_loop, is_too_large,
 }
 import ./core/hierarchy { Hierarchy }
+import ./core/proofs/counted { counted_items_add_up }
 import ./core/proofs/lists { counted_once, sum_over_range }
 import ./core/proofs/named { has_same_sums }
 import ./core/proofs/overlap { branch_excess, item_excess, meets_below, overlap_of }
@@ -23,7 +24,9 @@ import ./core/proofs/search {
 }
 import ./core/shape { Shape, are_distinct, top }
 import ./core/sums
-import ./core/under { amount_of, marked, only_under, under_any }
+import ./core/under {
+  amount_at, amount_of, counts_toward, marked, must_pass, numbers_where, only_under, under_any,
+}
 
 // A category with no parents is at the top level. Its parents may come later in the list.
 pub data Category { name: Text, parents: List<Text> = [] }

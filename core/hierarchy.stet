@@ -117,6 +117,8 @@ pub fn Hierarchy.new(categories: [Category], items: [Item]) -> Hierarchy fails P
 
 // Returns the same categories and links, with just these items.
 pub fn Hierarchy.with_items(self, kept: [Size]) -> Hierarchy {
+  proved require are_distinct(kept) and every number in kept { number < @item_names.size }
+
   shape = Shape { parents: @shape.parents, items: kept.map(number => @shape.items[number]) }
   Hierarchy {
     shape,
