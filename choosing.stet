@@ -21,6 +21,21 @@ Refusal is Shown {
 
 // Returns the numbers of these categories, each once, at the first place where it was chosen.
 fn Rollup.chosen_numbers(self, names: [Text]) -> List<Size> fails Refusal {
+  claim fails == (@first_unknown(names) is not none)
+  claim if fails refusal {
+    refusal is :unknown_category(name) and @first_unknown(names) == name
+  }
+
+  claim if succeeds {
+    are_distinct(result)
+      and (every name in names {
+        @hierarchy.numbers.get(name) is some(number) and result.has(number)
+      })
+      and every number in result {
+        top < number < @hierarchy.names.size and names.has(@hierarchy.names[number])
+      }
+  }
+
   var numbers = Set<Size>()
   for name in names {
     number = @hierarchy.numbers.get(name) else fail :unknown_category(name)
@@ -28,4 +43,8 @@ fn Rollup.chosen_numbers(self, names: [Text]) -> List<Size> fails Refusal {
   }
 
   numbers.keys()
+}
+
+spec fn Rollup.first_unknown(self, names: [Text]) -> Text? {
+  names[try names.find_where(name => not @hierarchy.numbers.has(name))]
 }

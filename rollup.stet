@@ -3,7 +3,7 @@
 
 pub module
 
-part choosing, comparing, display, listing, narrowing, repeats, proofs/tree
+part choosing, comparing, display, listing, narrowing, repeats, proofs/narrowing, proofs/tree
 
 import graph
 import unicode
@@ -11,7 +11,8 @@ import ./core/climb { climb }
 import ./core/combinations { Group, groups_of, under_all }
 import ./core/figures { are_right, figures_of, is_right }
 import ./core/given {
-  are_figures_of, has_category, has_flaw, has_good_names, is_loop, is_too_large,
+  are_figures_of, has_category, has_flaw, has_good_names, is_loop, is_too_large, items_that_meet,
+  meets,
 }
 import ./core/hierarchy { Hierarchy }
 import ./core/proofs/counted { counted_items_add_up }
@@ -25,7 +26,8 @@ import ./core/proofs/search {
 import ./core/shape { Shape, are_distinct, top }
 import ./core/sums
 import ./core/under {
-  amount_at, amount_of, counts_toward, marked, must_pass, numbers_where, only_under, under_any,
+  amount_at, amount_of, counts_toward, is_item_under, marked, must_pass, numbers_where, only_under,
+  under_any,
 }
 
 // A category with no parents is at the top level. Its parents may come later in the list.

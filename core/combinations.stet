@@ -3,7 +3,7 @@
 
 import bitset { BitSet }
 import ./shape { Shape }
-import ./under { amount_of, marked, under_any }
+import ./under { amount_of, are_categories, is_item_under, marked, under_any }
 
 // The items that are under the chosen categories at these positions, and under no other chosen one.
 pub data Group { positions: List<Size>, items: List<Size>, amount: i128 }
@@ -11,6 +11,8 @@ pub data Group { positions: List<Size>, items: List<Size>, amount: i128 }
 // Splits the items that are under any chosen category, by which of those they're under. The largest
 // groups come first.
 pub fn groups_of(shape: Shape, chosen: [Size]) -> List<Group> {
+  proved require are_categories(shape, chosen)
+
   above = chosen_above(shape, chosen)
   by_combination = marked(under_any(shape, chosen))
     .group_by(number => copy union_of(above, shape.items[number].categories).key())
@@ -34,6 +36,12 @@ fn comes_first(a: Group, b: Group) -> Bool {
 
 // Says of each item whether it's under every chosen category.
 pub fn under_all(shape: Shape, chosen: [Size]) -> List<Bool> {
+  proved require are_categories(shape, chosen)
+  claim result.size == shape.items.size
+  claim every number, mark in result {
+    mark == every category in chosen { is_item_under(shape, number, category) }
+  }
+
   above = chosen_above(shape, chosen)
   all_chosen = BitSet.new().complement(chosen.size)
   shape.items.map(item => union_of(above, item.categories).has_all(all_chosen))
@@ -41,9 +49,24 @@ pub fn under_all(shape: Shape, chosen: [Size]) -> List<Bool> {
 
 // Returns the combination that's at or above each category.
 fn chosen_above(shape: Shape, chosen: [Size]) -> List<BitSet> {
+  proved require are_categories(shape, chosen)
+  claim are_above(result, shape, chosen)
+
   var above = List.filled(shape.parents.size, BitSet.new())
   for position, category in chosen { above[category].add(position) }
   for category, parents in shape.parents {
+    invariant every each, set in above {
+      every position: Int {
+        set.has(position)
+          == (0 <= position < chosen.size
+            and if each < category {
+              shape.is_within(each, chosen[position])
+            } else {
+              each == chosen[position]
+            })
+      }
+    }
+
     inherited = union_of(above, parents)
     above[category].add_all(inherited)
   }
@@ -52,8 +75,26 @@ fn chosen_above(shape: Shape, chosen: [Size]) -> List<BitSet> {
 }
 
 fn union_of(above: [BitSet], categories: [Size]) -> BitSet {
+  proved require every category in categories { category < above.size }
+  claim never panics
+  claim terminates
+  claim every position: Int {
+    result.has(position) == any category in categories { above[category].has(position) }
+  }
+
   var union = BitSet.new()
   for category in categories { union.add_all(above[category]) }
 
   union
+}
+
+// The claims are written in terms of these definitions, which are never compiled.
+
+spec fn are_above(above: [BitSet], shape: Shape, chosen: [Size]) -> Bool {
+  above.size == shape.parents.size and every category, set in above {
+    every position: Int {
+      set.has(position)
+        == (0 <= position < chosen.size and shape.is_within(category, chosen[position]))
+    }
+  }
 }

@@ -96,6 +96,29 @@ pub spec fn is_only_in(categories: [Category], parents: [Text], place: Text?) ->
     and every parent in parents { must_reach(categories, parent, name, categories.size) }
 }
 
+// Whether an item meets the conditions of a narrowing.
+pub spec fn meets(
+  categories: [Category],
+  item: Item,
+  any_of: [Text],
+  all_of: [Text],
+  without: [Text],
+) -> Bool {
+  (any_of.is_empty() or any name in any_of { is_in(categories, item.categories, name) })
+    and (every name in all_of { is_in(categories, item.categories, name) })
+    and every name in without { not is_in(categories, item.categories, name) }
+}
+
+pub spec fn items_that_meet(
+  categories: [Category],
+  items: [Item],
+  any_of: [Text],
+  all_of: [Text],
+  without: [Text],
+) -> List<Item> {
+  items.filter(item => meets(categories, item, any_of, all_of, without))
+}
+
 // Each sum takes an item once from the caller's list, or not at all.
 
 pub spec fn total_in(categories: [Category], items: [Item], place: Text?) -> Int {

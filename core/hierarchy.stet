@@ -118,6 +118,7 @@ pub fn Hierarchy.new(categories: [Category], items: [Item]) -> Hierarchy fails P
 // Returns the same categories and links, with just these items.
 pub fn Hierarchy.with_items(self, kept: [Size]) -> Hierarchy {
   proved require are_distinct(kept) and every number in kept { number < @item_names.size }
+  claim result.has_just(self, kept)
 
   shape = Shape { parents: @shape.parents, items: kept.map(number => @shape.items[number]) }
   Hierarchy {
@@ -128,6 +129,20 @@ pub fn Hierarchy.with_items(self, kept: [Size]) -> Hierarchy {
     children: @children,
     items: items_by_category(shape),
   }
+}
+
+// Whether this has the categories and links of `original`, and just these of its items.
+pub spec fn Hierarchy.has_just(self, original: Hierarchy, kept: [Int]) -> Bool {
+  identical(@numbers, original.numbers)
+    and @names == original.names
+    and @children == original.children
+    and @shape.parents == original.shape.parents
+    and @item_names.size == kept.size
+    and every at, number in kept {
+      0 <= number < original.item_names.size
+        and @item_names[at] == original.item_names[number]
+        and @shape.items[at] == original.shape.items[number]
+    }
 }
 
 // Returns none for the top, which stands for the whole hierarchy.

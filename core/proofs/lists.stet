@@ -36,3 +36,24 @@ pub proof fn counted_once<T: Exact + Equal>(items: [T]) {
 
   if items.size > 0 { counted_once(items[..items.size - 1]) }
 }
+
+// Filtering a list gives the same items as filtering its positions.
+pub proof fn filter_by_position<T: Exact>(
+  items: [T],
+  passes: fn(T) -> Bool,
+  passes_at: fn(Int) -> Bool,
+) {
+  spec positions = range_list(0, items.size).filter(passes_at)
+
+  decreases items.size
+  require every at, item in items { passes_at(at) == passes(item) }
+
+  claim items.filter(passes).size == positions.size
+  claim every at, position in positions {
+    0 <= position < items.size and identical(items.filter(passes)[at], items[position])
+  }
+
+  if items.size > 0 {
+    filter_by_position(items[..items.size - 1], passes, passes_at)
+  }
+}

@@ -115,7 +115,7 @@ proof fn all_is_within_top(shape: Shape) {
   claim every category in 0..shape.parents.size { shape.is_only_within(category, top) }
 }
 
-proof fn filing_agrees(
+pub proof fn filing_agrees(
   hierarchy: Hierarchy,
   categories: [Category],
   items: [Item],
