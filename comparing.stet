@@ -44,9 +44,22 @@ pub fn Rollup.compare(self, categories: [Text]) -> Comparison fails Refusal {
     exclusive: as_figure(amount_of(shape, marked(only_under(shape, chosen)))),
     sum: as_figure(sum),
     overlap: as_figure(sum - total),
-    parts: groups_of(shape, chosen).map(group => @part(group, chosen)),
+    parts: @parts(chosen),
   }
 }
+
+fn Rollup.parts(self, chosen: [Size]) -> List<Part> fails Refusal {
+  proved require are_categories(@hierarchy.shape, chosen)
+
+  groups = groups_of(@hierarchy.shape, chosen)
+  var parts = groups.map(group => @part(group, chosen))
+
+  // The sort is stable, so parts that tie stay in the order of their first items.
+  parts.sort_with(is_larger_part)
+  parts
+}
+
+fn is_larger_part(a: Part, b: Part) -> Bool { i128(a.amount).abs() > i128(b.amount).abs() }
 
 fn Rollup.part(self, group: Group, chosen: [Size]) -> Part fails Refusal {
   Part {

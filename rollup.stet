@@ -26,8 +26,8 @@ import ./core/proofs/search {
 import ./core/shape { Shape, are_distinct, top }
 import ./core/sums
 import ./core/under {
-  amount_at, amount_of, counts_toward, is_item_under, marked, must_pass, numbers_where, only_under,
-  under_any,
+  amount_at, amount_of, are_categories, counts_toward, is_item_under, marked, must_pass,
+  numbers_where, only_under, under_any,
 }
 
 // A category with no parents is at the top level. Its parents may come later in the list.

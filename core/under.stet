@@ -70,6 +70,8 @@ pub fn marked(is_marked: [Bool]) -> List<Size> {
 
 // Adds up these items. The sum is wider than an amount, so that their order doesn't matter.
 pub fn amount_of(shape: Shape, numbers: [Size]) -> i128 {
+  claim result == numbers.sum(number => amount_at(shape, number))
+
   numbers.sum(number => i128(shape.items[number].amount))
 }
 
@@ -86,6 +88,11 @@ pub spec fn numbers_where(count: Int, passes: fn(Int) -> Bool) -> List<Int> {
 
 pub spec fn amount_at(shape: Shape, item: Int) -> Int {
   if 0 <= item < shape.items.size { shape.items[item].amount } else { 0 }
+}
+
+// The sum of the items that pass a test, each taken once.
+pub spec fn amount_where(shape: Shape, passes: fn(Int) -> Bool) -> Int {
+  numbers_where(shape.items.size, passes).sum(item => amount_at(shape, item))
 }
 
 pub spec fn is_item_under(shape: Shape, item: Int, category: Int) -> Bool {
