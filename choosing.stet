@@ -36,6 +36,14 @@ fn Rollup.chosen_numbers(self, names: [Text]) -> List<Size> fails Refusal {
       }
   }
 
+  claim if succeeds {
+    every j in 0..result.size {
+      every i in 0..j {
+        is_earlier(names, @hierarchy.names[result[i]], @hierarchy.names[result[j]])
+      }
+    }
+  }
+
   var numbers = Set<Size>()
   for name in names {
     number = @hierarchy.numbers.get(name) else fail :unknown_category(name)
@@ -47,4 +55,9 @@ fn Rollup.chosen_numbers(self, names: [Text]) -> List<Size> fails Refusal {
 
 spec fn Rollup.first_unknown(self, names: [Text]) -> Text? {
   names[try names.find_where(name => not @hierarchy.numbers.has(name))]
+}
+
+// Whether both names are in the list, and `a` first appears before `b` does.
+spec fn is_earlier(names: [Text], a: Text, b: Text) -> Bool {
+  names.find(a) is some(i) and names.find(b) is some(j) and i < j
 }

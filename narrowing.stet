@@ -43,13 +43,13 @@ pub fn Rollup.narrow(self, any_of: [Text] = [], all_of: [Text] = [], without: [T
   }
 
   shape = @hierarchy.shape
-  is_under_any = under_any(shape, @chosen_numbers(any_of))
-  is_under_all = under_all(shape, @chosen_numbers(all_of))
+  is_in_any = under_any(shape, @chosen_numbers(any_of))
+  is_in_all = under_all(shape, @chosen_numbers(all_of))
   is_left_out = under_any(shape, @chosen_numbers(without))
   is_kept = List.filled_by(
     shape.items.size,
-    number => (any_of.is_empty() or is_under_any[number])
-      and is_under_all[number]
+    number => (any_of.is_empty() or is_in_any[number])
+      and is_in_all[number]
       and not is_left_out[number],
   )
 

@@ -3,13 +3,23 @@
 
 pub module
 
-part choosing, comparing, display, listing, narrowing, repeats, proofs/narrowing, proofs/tree
+part choosing
+part comparing
+part display
+part listing
+part narrowing
+part repeats
+part proofs/comparing
+part proofs/narrowing
+part proofs/tree
 
 import graph
 import unicode
 import ./core/climb { climb }
-import ./core/combinations { Group, groups_of, under_all }
-import ./core/figures { are_right, figures_of, is_right }
+import ./core/combinations {
+  Group, are_groups, first_item, groups_of, is_group, positions_over, under_all,
+}
+import ./core/figures { are_right, figures_of, fits, is_right }
 import ./core/given {
   are_figures_of, has_category, has_flaw, has_good_names, is_loop, is_too_large, items_that_meet,
   meets,
@@ -26,8 +36,8 @@ import ./core/proofs/search {
 import ./core/shape { Shape, are_distinct, top }
 import ./core/sums
 import ./core/under {
-  amount_at, amount_of, are_categories, counts_toward, is_item_under, marked, must_pass,
-  numbers_where, only_under, under_any,
+  amount_at, amount_of, amount_where, are_categories, counts_toward, is_item_under, is_only_under,
+  is_under_any, marked, must_pass, numbers_where, only_under, under_any,
 }
 
 // A category with no parents is at the top level. Its parents may come later in the list.
