@@ -53,6 +53,8 @@ fn Rollup.chosen_numbers(self, names: [Text]) -> List<Size> fails Refusal {
   numbers.keys()
 }
 
+// The claims are written in terms of these definitions, which are never compiled.
+
 spec fn Rollup.first_unknown(self, names: [Text]) -> Text? {
   names[try names.find_where(name => not @hierarchy.numbers.has(name))]
 }
@@ -60,4 +62,8 @@ spec fn Rollup.first_unknown(self, names: [Text]) -> Text? {
 // Whether both names are in the list, and `a` first appears before `b` does.
 spec fn is_earlier(names: [Text], a: Text, b: Text) -> Bool {
   names.find(a) is some(i) and names.find(b) is some(j) and i < j
+}
+
+spec fn Rollup.is_under(self, item: Int, category: Text) -> Bool {
+  @hierarchy.numbers.get(category) is some(number) and is_item_under(@hierarchy.shape, item, number)
 }

@@ -54,6 +54,21 @@ pub fn Rollup.compare(self, categories: [Text]) -> Comparison fails Refusal {
       and @are_largest_first(result.parts)
   }
 
+  // However the parts are worked out, no item is lost or counted twice.
+  claim if succeeds {
+    every item, name in @hierarchy.item_names {
+      result.parts.count(part => part.has_item(name))
+        == Int(any category in categories { @is_under(item, category) })
+    }
+  }
+
+  claim if succeeds { result.parts.sum(part => part.amount) == result.total }
+  claim if succeeds {
+    every name in categories {
+      @figures(name) is some(figures) and amount_naming(result.parts, name) == figures.total
+    }
+  }
+
   shape = @hierarchy.shape
   chosen = @chosen_numbers(categories)
   total = amount_of(shape, marked(under_any(shape, chosen)))
@@ -62,12 +77,14 @@ pub fn Rollup.compare(self, categories: [Text]) -> Comparison fails Refusal {
   prove total == total_under(shape, chosen)
   prove exclusive == exclusive_under(shape, chosen)
   prove sum == sum_of_totals(shape, chosen)
+  parts = @parts(chosen)
+  proof @parts_add_up(parts, chosen, categories)
   Comparison {
     total: as_figure(total),
     exclusive: as_figure(exclusive),
     sum: as_figure(sum),
     overlap: as_figure(sum - total),
-    parts: @parts(chosen),
+    parts,
   }
 }
 
@@ -120,6 +137,14 @@ spec fn exclusive_under(shape: Shape, chosen: [Size]) -> Int {
 
 spec fn sum_of_totals(shape: Shape, chosen: [Size]) -> Int {
   chosen.sum(category => shape.total_of(shape.items, category))
+}
+
+spec fn Part.has_item(self, name: Text) -> Bool {
+  any item in @items { item.name == name }
+}
+
+spec fn amount_naming(parts: [Part], category: Text) -> Int {
+  parts.sum(part => if part.categories.has(category) { part.amount } else { 0 })
 }
 
 spec fn Rollup.comparison_fits(self, chosen: [Size]) -> Bool {

@@ -20,24 +20,16 @@ pub fn Rollup.narrow(self, any_of: [Text] = [], all_of: [Text] = [], without: [T
   claim every categories: List<Category> {
     every items: List<Item> {
       if @is_built_from(categories, items) and succeeds {
-        result.is_built_from(
-          categories,
-          items_that_meet(categories, items, any_of, all_of, without),
-        )
+        kept = items_that_meet(categories, items, any_of, all_of, without)
+        result.is_built_from(categories, kept) and result.has_figures_of(categories, kept)
       }
     }
   }
 
-  claim if fails :overflow(place) {
-    every categories: List<Category> {
-      every items: List<Item> {
-        if @is_built_from(categories, items) {
-          is_too_large(
-            categories,
-            items_that_meet(categories, items, any_of, all_of, without),
-            place,
-          )
-        }
+  claim every categories: List<Category> {
+    every items: List<Item> {
+      if @is_built_from(categories, items) and fails :overflow(place) {
+        is_too_large(categories, items_that_meet(categories, items, any_of, all_of, without), place)
       }
     }
   }
@@ -81,4 +73,11 @@ pub fn Rollup.narrow(self, any_of: [Text] = [], all_of: [Text] = [], without: [T
 // are about.
 spec fn Rollup.is_built_from(self, categories: [Category], items: [Item]) -> Bool {
   categories.all_distinct(category => category.name) and @hierarchy.stands_for(categories, items)
+}
+
+spec fn Rollup.has_figures_of(self, categories: [Category], items: [Item]) -> Bool {
+  are_figures_of(@whole(), categories, items, none) and every category in categories {
+    @figures(category.name) is some(figures)
+      and are_figures_of(figures, categories, items, category.name)
+  }
 }

@@ -1,7 +1,7 @@
 // What must never happen to a user's totals, stated without the rules for working them out. This
 // file is only here for its proofs, and the package's users can't import it.
 
-import ./core/given { is_in, total_in }
+import ./core/given { is_in, items_that_meet, meets, total_in }
 import ./core/hierarchy { Hierarchy }
 import ./core/proofs/named
 import ./core/shape { Shape, top }
@@ -45,6 +45,24 @@ pub proof fn no_child_is_lost(categories: [Category], items: [Item], child: Cate
 
     prove total_in(categories, items, name) >= total_in(categories, items, child.name)
   }
+}
+
+// Narrowing to some categories and to everything else splits the whole in two.
+pub proof fn narrowing_loses_nothing(categories: [Category], items: [Item], names: [Text]) {
+  require not names.is_empty()
+  claim if Rollup.new(categories, items) returns totals
+      and totals.narrow(any_of: names) returns inside
+      and totals.narrow(without: names) returns outside {
+    inside.whole().total + outside.whole().total == totals.whole().total
+  }
+
+  prove every item in items {
+    meets(categories, item, names, [], []) != meets(categories, item, [], [], names)
+  }
+
+  prove total_in(categories, items_that_meet(categories, items, names, [], []), none)
+      + total_in(categories, items_that_meet(categories, items, [], [], names), none)
+    == total_in(categories, items, none)
 }
 
 // Nothing is lost or made up: the whole hierarchy's total is the plain sum of the items.

@@ -11,7 +11,7 @@ part narrowing
 part repeats
 part proofs/comparing
 part proofs/narrowing
-part proofs/tree
+part proofs/parts, proofs/tree
 
 import graph
 import unicode

@@ -2,10 +2,6 @@
 
 part of rollup
 
-spec fn Rollup.is_under(self, item: Int, category: Text) -> Bool {
-  @hierarchy.numbers.get(category) is some(number) and is_item_under(@hierarchy.shape, item, number)
-}
-
 spec fn Rollup.keeps(self, item: Int, any_of: [Text], all_of: [Text], without: [Text]) -> Bool {
   (any_of.is_empty() or any name in any_of { @is_under(item, name) })
     and (every name in all_of { @is_under(item, name) })
