@@ -1,7 +1,9 @@
 # Notes
 
 ## Open questions
-None.
+- **Do the accepted slow cases cover narrowing?** It's taken that they do. `narrow` totals its items
+  again, so it can take as long as `Rollup.new` did. That's over a few seconds if nearly all of a
+  million items are shared along wide paths, even at six levels. README.md has the times.
 
 ## Rules that must always hold
 1. An item counts exactly once toward every category above it, however many paths lead there, and

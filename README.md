@@ -1,5 +1,5 @@
 # rollup
-A Stet package that totals a hierarchy whose categories and items may sit under several parents. A product that's filed under both gifts and kitchen counts once in each, and once in the store. When children don't add up to their parent, it says why.
+A Stet package that totals a hierarchy whose categories and items may sit under several parents. A product that's filed under both gifts and kitchen counts once in each, and once in the store. When children don't add up to their parent, it says why. It can also list a category's items, compare several categories, and narrow the hierarchy to some of its items.
 
 Add it with `stet add PATH/TO/THIS/FOLDER local/rollup`, and then:
 
@@ -50,6 +50,55 @@ The store's children add up to 1130, but its total is 850:
 ```
 That program is demo/main.stet. To run it here: `stet build demo/main.stet -o tmp/demo && tmp/demo`.
 
+## Listing, comparing and narrowing
+```stet
+import local/rollup { Category, Item, Rollup }
+
+fn main() {
+  categories = [
+    Category { name: "store" },
+    Category { name: "sale" },
+    Category { name: "gifts", parents: ["store"] },
+    Category { name: "kitchen", parents: ["store"] },
+    Category { name: "mugs", parents: ["gifts", "kitchen"] },
+  ]
+
+  items = [
+    Item { name: "candle", amount: 120, categories: ["gifts"] },
+    Item { name: "pan", amount: 450, categories: ["kitchen", "sale"] },
+    Item { name: "apron", amount: 80, categories: ["gifts", "kitchen"] },
+    Item { name: "blue mug", amount: 200, categories: ["mugs", "sale"] },
+  ]
+
+  sales = Rollup.new(categories, items)
+
+  Console.print("The gifts are:")
+  gifts = sales.list("gifts") else panic("gifts is a category")
+  for item in gifts { Console.print("  {item.name}: {item.amount}") }
+
+  together = sales.compare(["gifts", "sale"])
+  Console.print("Gifts and sale brought in {together.total} together, and not {together.sum}:")
+  for part in together.parts { Console.print("  {part}") }
+
+  full_price = sales.narrow(all_of: ["kitchen"], without: ["sale"])
+  Console.print("What's in the kitchen but not on sale brought in {full_price.whole().total}:")
+  for item in full_price.list_whole() { Console.print("  {item.name}: {item.amount}") }
+}
+```
+```text
+The gifts are:
+  candle: 120
+  apron: 80
+  blue mug: 200
+Gifts and sale brought in 850 together, and not 1050:
+  under just 'sale': 450 in 1 item
+  under just 'gifts': 200 in 2 items
+  under just 'gifts', 'sale': 200 in 1 item
+What's in the kitchen but not on sale brought in 80:
+  apron: 80
+```
+That program is demo/questions.stet. To run it here: `stet build demo/questions.stet -o tmp/questions && tmp/questions`.
+
 ## The calls
 | Call | What it returns |
 |-|-|
@@ -59,6 +108,10 @@ That program is demo/main.stet. To run it here: `stet build demo/main.stet -o tm
 | `whole()`, `explain_whole()` | The same for the whole hierarchy, as if it were one category above the top-level ones. |
 | `tree()` | The display tree, as a list of rows with depths. A shared branch is expanded where it first appears, and its other rows have that row's position in `shown_at`. |
 | `tree_text()` | That tree as the table above. Pass either call `with_items: false` for just the categories. |
+| `list(name)` | The name and amount of each item under a category, at any depth, in the order they were given, or none if there's no such category. Pass `only_exclusive: true` for just those of its exclusive total. |
+| `list_whole()` | All the items, even those in no category. |
+| `compare(names)` | A `Comparison` of any categories, even one under another. A name that's chosen twice counts once, at its first place. |
+| `narrow(any_of, all_of, without)` | A new `Rollup` with every category and link, but just the items that are under at least one of `any_of`, every one of `all_of` and none of `without`. A list that's empty or left out sets no condition. |
 
 | Figure | What it is |
 |-|-|
@@ -69,6 +122,22 @@ That program is demo/main.stet. To run it here: `stet build demo/main.stet -o tm
 | `overlap` | What those two count too often, so `own + children - overlap == total`. |
 
 A loop is named, as in `the categories form a loop: 'gifts' is under 'sale' is under 'gifts'`.
+
+| In a `Comparison` | What it is |
+|-|-|
+| `total` | The items under at least one of the categories, each counted once. |
+| `exclusive` | The items for which every path from the top goes through at least one of them. |
+| `sum` | The categories' totals added together. |
+| `overlap` | `sum - total`. |
+| `parts` | A `Part` for each combination of them that some item is under, while under none of the others. It has those `categories` in the order chosen, its `items` as in a listing, and their `amount`. The largest come first, whatever their sign, and in a tie, the one whose first item was given earlier. |
+
+`compare` and `narrow` fail with a `Refusal`:
+
+| Case | When |
+|-|-|
+| `:unknown_category(name)` | This is the first name that isn't a category's. `narrow` looks in `any_of`, then `all_of`, then `without`. |
+| `:comparison_overflow` | One of a comparison's four figures, or a part's amount, doesn't fit in an Int. |
+| `:overflow(category)` | After narrowing, a figure of this category doesn't fit in an Int. It's none for the whole's. |
 
 ## Speed
 A branch that's a plain tree is summed directly, with one addition for each link. Anything with several parents is tracked separately, but only until its paths meet again. Totaling 100,000 categories and a million items, a quarter of them shared, takes under a second. Nothing recurses, so any depth works.
@@ -84,6 +153,11 @@ A shared part costs a step for each link on its separate paths. So the slow case
 | 30,000 levels | `tree_text`, which indents each level | 2 GB |
 
 One call of `explain` can take about as long as `Rollup.new` did, or longer if its answer is very large. For great depths, use `tree` in place of `tree_text`.
+
+On those 100,000 categories and million items, a listing takes 0.04 s, and comparing or narrowing by 1,000 names takes 0.3 s. Each goes through the whole hierarchy, however small its answer is. They can take longer in three ways:
+- `narrow` totals the kept items again, so it has the slow cases of `Rollup.new`. If every category has three random parents and every item three random categories, each takes 20 s at that size.
+- A comparison's answer can be huge. In that same hierarchy, a million parts with 140 million names take 7.5 s and 8 GB.
+- `compare` and `all_of` keep up to a bit for each category and chosen name. Comparing all 100,000 categories takes 3.5 s.
 
 ## What's proved
 These are proved for any categories and items that you give `Rollup.new`. `stet prove --list-claims` lists the claims, and core/given.stet says what their words mean.
@@ -110,10 +184,22 @@ These are proved for any categories and items that you give `Rollup.new`. `stet 
 - Only a member's first row has rows under it, and all its others point to that one.
 - A branch's rows stay together, so indenting each row by its depth puts it under its parent.
 
+**A listing** has just the items that its figure counts, each once with its name and amount, in the order they were given, and adds up to that figure. It's none just for an unknown category.
+
+**A comparison:**
+- Its four figures are the sums described above.
+- It has one part for each combination that some item is under, and no other. Each has the right categories, items and amount, and all are in the orders described above.
+- Every item under a chosen category is in exactly one part, and no other item is in any. The parts add up to the total, and those that name a category add up to that category's total.
+
+**A narrowed hierarchy** has every category and link, and just the items that meet its conditions, with their filings and in their order. Its figures are right for those items, and what's proved of the other calls holds for it too. Narrowing to any of some categories, and to without them, gives two wholes that add up to the original.
+
+`compare` and `narrow` refuse the first unknown name. Otherwise they refuse exactly when something in their answer doesn't fit in an Int. They and the listings always end, and can't panic, apart from the same 128-bit overflow in `narrow` as in `Rollup.new`.
+
 ## What's only tested
 - The order of the rows that share a parent.
-- All text: `tree_text`, and the messages of a `Problem` and a `Repeat`.
+- All text: `tree_text`, and that of a `Problem`, a `Refusal`, a `Repeat` and a `Part`.
 - That an overflow names a category with no other overflow below it.
+- That a narrowed hierarchy puts its rows, and repeats that tie, in the same order as one that's built from its items.
 - That the calls for explanations and trees end, and that `tree_text` doesn't panic.
 
-The tests compare figures, explanations, trees and their text with a plain model, on every loop-free way to link five categories, on generated hierarchies and on very wide ones. They also try every way to link four categories for loops, amounts near the limits of an Int, and names that are nearly alike or look like the text's layout. test/large.stet runs a million items. No test is large enough to be refused for having over 2^30 categories or links, and the speeds above were measured by hand.
+The tests compare figures, explanations, listings, comparisons, narrowings, trees and their text with a plain model, on every loop-free way to link five categories and on generated hierarchies. They also try very wide ones, every way to link four categories for loops, amounts near the limits of an Int, and names that are nearly alike or look like the text's layout. test/large.stet runs a million items. No test is large enough to be refused for having over 2^30 categories or links, and the speeds above were measured by hand.
