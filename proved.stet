@@ -1,7 +1,7 @@
 // What must never happen to a user's totals, stated without the rules for working them out. This
 // file is only here for its proofs, and the package's users can't import it.
 
-import ./core/given { is_in, items_that_meet, meets, total_in }
+import ./core/given { is_in, items_that_meet, total_in }
 import ./core/hierarchy { Hierarchy }
 import ./core/proofs/named
 import ./core/shape { Shape, top }
@@ -54,10 +54,6 @@ pub proof fn narrowing_loses_nothing(categories: [Category], items: [Item], name
       and totals.narrow(any_of: names) returns inside
       and totals.narrow(without: names) returns outside {
     inside.whole().total + outside.whole().total == totals.whole().total
-  }
-
-  prove every item in items {
-    meets(categories, item, names, [], []) != meets(categories, item, [], [], names)
   }
 
   prove total_in(categories, items_that_meet(categories, items, names, [], []), none)

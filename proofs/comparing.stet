@@ -35,7 +35,6 @@ proof fn Rollup.group_by_name(self, group: Group, chosen: [Size]) {
   claim group.items == @under_just(chosen, names)
     and group.amount == @amount_under_just(chosen, names)
 
-  prove positions_over(shape, chosen, first_item(group)) == group.positions
   prove every item in 0..shape.items.size {
     (@names_over(chosen, item) == names) == (positions_over(shape, chosen, item) == group.positions)
   } by {
@@ -101,7 +100,6 @@ proof fn Rollup.two_parts(self, a: Part, b: Part, first: Group, second: Group, c
 
   @group_by_name(first, chosen)
   @group_by_name(second, chosen)
-  @names_tell_apart(chosen, first_item(first), first_item(second))
 }
 
 proof fn Rollup.sorting_keeps_parts(self, before: [Part], after: [Part], chosen: [Size]) {
@@ -115,6 +113,7 @@ proof fn Rollup.sorting_orders_parts(self, before: [Part], after: [Part]) {
     keeps_ties(after, before, is_larger_part)
   claim @are_largest_first(after)
 
+  // Parts that tie were in this order before the sort, which is that of their first items.
   prove every at in 1..after.size {
     if after[at - 1].amount.abs() == after[at].amount.abs() {
       @starts_earlier(after[at - 1], after[at])

@@ -44,29 +44,15 @@ proof fn key_stands_for(set: BitSet, positions: [Int]) {
   } by {
     same_numbers_same_key(other, set)
   }
-
-  prove every other: BitSet {
-    if other.key() == set.key() { is_list_of(positions, other) }
-  } by {
-    same_key_same_numbers(other, set)
-  }
-}
-
-proof fn same_key_same_numbers(a: BitSet, b: BitSet) {
-  require a.key() == b.key()
-  claim every number: Int { a.has(number) == b.has(number) }
 }
 
 proof fn same_numbers_same_key(a: BitSet, b: BitSet) {
   require every number: Int { a.has(number) == b.has(number) }
   claim a.key() == b.key()
 
-  prove a.key().last() != 0 and b.key().last() != 0
   prove every at in 0..max(a.key().size, b.key().size) { word(a, at) == word(b, at) } by {
     same_word(a, b, at)
   }
-
-  prove a.key().size == b.key().size
 }
 
 spec fn word(set: BitSet, at: Int) -> u64 { set.key().get(at) else 0 }
@@ -75,22 +61,7 @@ proof fn same_word(a: BitSet, b: BitSet, at: Size) {
   require at < 1 << 48, every number: Int { a.has(number) == b.has(number) }
   claim word(a, at) == word(b, at)
 
-  prove every bit in 0..64 { ((word(a, at) >> bit) & 1) == ((word(b, at) >> bit) & 1) } by {
-    bit_is_number(a, at, bit)
-    bit_is_number(b, at, bit)
-  }
-
-  same_bits(word(a, at), word(b, at))
-}
-
-proof fn bit_is_number(set: BitSet, at: Size, bit: Size) {
-  require at < 1 << 48, bit < 64
-  claim set.has(64 * at + bit) == (((word(set, at) >> bit) & 1) == 1)
-}
-
-proof fn same_bits(a: u64, b: u64) {
-  require every bit in 0..64 { ((a >> bit) & 1) == ((b >> bit) & 1) }
-  claim a == b by bits
+  prove every bit in 0..64 { ((word(a, at) >> bit) & 1) == ((word(b, at) >> bit) & 1) }
 }
 
 proof fn one_list(a: [Int], b: [Int], set: BitSet) {
@@ -103,16 +74,6 @@ proof fn one_list(a: [Int], b: [Int], set: BitSet) {
 proof fn skip_item(groups: [Group], shape: Shape, chosen: [Size], item: Size) {
   require are_groups(groups, shape, chosen, item), positions_over(shape, chosen, item).is_empty()
   claim are_groups(groups, shape, chosen, item + 1)
-
-  prove every group in groups { is_group(group, shape, chosen, item + 1) } by {
-    other_group_stays(group, shape, chosen, item)
-  }
-}
-
-proof fn other_group_stays(group: Group, shape: Shape, chosen: [Size], item: Size) {
-  require is_group(group, shape, chosen, item),
-    group.positions != positions_over(shape, chosen, item)
-  claim is_group(group, shape, chosen, item + 1)
 }
 
 // Whether `after` is `before` with the item in the group at `place`, which may be a new one.
@@ -157,8 +118,6 @@ proof fn add_item(
   prove is_group(after[place], shape, chosen, item + 1)
   prove every at, group in before {
     if at != place { is_group(group, shape, chosen, item + 1) }
-  } by {
-    other_group_stays(group, shape, chosen, item)
   }
 
   prove every at, group in before { after[at].positions == group.positions }
