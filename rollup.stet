@@ -3,15 +3,8 @@
 
 pub module
 
-part choosing
-part comparing
-part display
-part listing
-part narrowing
-part repeats
-part proofs/comparing
-part proofs/narrowing
-part proofs/parts, proofs/tree
+part choosing, comparing, display, listing, narrowing, repeats
+part proofs/comparing, proofs/narrowing, proofs/parts, proofs/tree
 
 import graph
 import unicode
