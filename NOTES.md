@@ -1,9 +1,11 @@
 # Notes
 
 ## Open questions
-- **Do the accepted slow cases cover narrowing?** It's taken that they do. `narrow` totals its items
-  again, so it can take as long as `Rollup.new` did. That's over a few seconds if nearly all of a
-  million items are shared along wide paths, even at six levels. README.md has the times.
+- **Where is a shared branch expanded, if the whole tree expands it below the last level?** The
+  ticket doesn't say. It's taken to be at its first row that's shown, since rule 6 doesn't let a row
+  point to one that isn't there. So a few levels can have rows that the whole tree has only further
+  down. If that first row is on the last level, nothing is under it, and the branch's later rows
+  still point to it, even those that are higher up.
 
 ## Rules that must always hold
 1. An item counts exactly once toward every category above it, however many paths lead there, and
@@ -12,14 +14,17 @@
 3. An exclusive total has just the items that can't be reached without going through the category.
 4. The explanation of an overlap names what was repeated and where, and adds up to that overlap.
 5. A loop of categories is refused and named, and a hierarchy without one is never refused as a loop.
-6. The display tree leaves nothing out, expands each shared branch once, and points to that place
-   from every other.
+6. The display tree leaves nothing out but what's below the last level that was asked for. It
+   expands each shared branch once, and points to that place from every other.
 7. A figure is exact, or else the input is refused. Nothing is wrapped, rounded or dropped.
 8. A listing has exactly the items that its figure counts, and adds up to that figure.
 9. In a comparison, every item under a chosen category is in exactly one part, and no other item is
    in any. So the parts add up to the comparison's total, and those that name a category add up to
    that category's total.
 10. A narrowed hierarchy has exactly the items that meet its conditions, and keeps all these rules.
+11. No row of the display tree is below the last level that was asked for.
+12. The number of levels never changes a figure. With at least as many levels as the tree has, the
+    answer is the same as without the option.
 
 ## Other rules
 - An exclusive total is the items that belong to a category alone: every path from the top to them
@@ -30,7 +35,8 @@
   of 2^62 is in two children.
 - Messages, and the text of a repeat or a part, give each name as it came, even with a newline or a
   terminal escape in it. Only `tree_text` replaces those.
-- The slow cases that README.md lists are accepted. There's no limit on the work that a call does.
+- The slow cases that README.md lists are accepted. They cover narrowing, and a comparison whose
+  answer is huge. There's no limit on the work that a call does.
 - Names are compared exactly, so case and spaces matter. An item may have the same name as a category.
 - Categories may be given in any order. Naming a parent twice is the same as naming it once.
 - An item that's in no category counts only toward the whole, and is shown at the top level.
@@ -40,6 +46,7 @@
   elsewhere has its own entry. A repeat whose amount is 0 is left out.
 - In the display tree, a category's items come before its children, each in the order they were given.
 - A row that points elsewhere still shows its amount, so that the children can be added up by eye.
+- A negative number of levels is the caller's mistake, and doesn't compile or else panics.
 - In `tree_text`, a control character in a name is shown as U+FFFD, and a direction mark is left out.
 - There a name is put in single quotes if it could pass for the layout: if it's empty, begins with a
   space, a character with no width, `-` or `'`, or has `(see under` or `(everything)` in it.
