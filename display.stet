@@ -14,6 +14,9 @@ pub data Row {
   shown_at: Size?,
 }
 
+// How many levels of the display tree to show. A row's level is one more than its depth.
+pub type LevelCount = Int where it >= 0
+
 type Node = category(Size) | item(Size)
 
 // A row that's waiting for its turn.
@@ -21,8 +24,9 @@ type Placement { node: Node, depth: Size, parent: Size? }
 
 // Returns the display tree from top to bottom, with a row for each place where something is filed.
 // A category is followed by its items and then its children, in the order that they were given. A
-// shared branch is expanded where it first appears, and its other rows point there.
-pub fn Rollup.tree(self, with_items: Bool = true) -> List<Row> {
+// shared branch is expanded where it first appears, and its other rows point there. With `levels`,
+// nothing below that level is visited, so only a row that's shown counts as an appearance.
+pub fn Rollup.tree(self, with_items: Bool = true, levels: LevelCount? = none) -> List<Row> {
   claim never panics
   claim every at in 0..result.size {
     @is_true_row(result, at, with_items) and points_to_first(result, at)
@@ -34,7 +38,7 @@ pub fn Rollup.tree(self, with_items: Bool = true) -> List<Row> {
 
   var rows = List<Row>(), first_rows = Map<Node, Size>(), waiting = List<Placement>()
   spec var placed = List<Placement>()
-  @add_waiting(edit waiting, top, 0, none, with_items)
+  @add_waiting(edit waiting, top, 0, none, with_items, levels)
 
   while waiting.pop() is some(next) {
     invariant @are_rows_of(rows, placed, first_rows)
@@ -59,7 +63,7 @@ pub fn Rollup.tree(self, with_items: Bool = true) -> List<Row> {
 
     first_rows[next.node] = position
     :category(category) = next.node else continue
-    @add_waiting(edit waiting, category, next.depth + 1, position, with_items)
+    @add_waiting(edit waiting, category, next.depth + 1, position, with_items, levels)
   }
 
   proof @layout_is_right(rows, placed, first_rows, with_items)
@@ -74,6 +78,7 @@ fn Rollup.add_waiting(
   depth: Size,
   parent: Size?,
   with_items: Bool,
+  levels: LevelCount?,
 ) {
   proved require category < @hierarchy.names.size
   claim never panics
@@ -91,6 +96,8 @@ fn Rollup.add_waiting(
       each.depth == depth and each.parent == parent
     }
   }
+
+  if levels is some(last) and depth >= last { return }
 
   nodes = @nodes_under(category, with_items)
   for at, node in reverse nodes {
@@ -132,8 +139,8 @@ fn Rollup.row(self, placement: Placement, shown_at: Size?) -> Row {
 }
 
 // Returns the display tree as a plain-text table, whose last line is for the whole hierarchy.
-pub fn Rollup.tree_text(self, with_items: Bool = true) -> Text {
-  rows = @tree(with_items)
+pub fn Rollup.tree_text(self, with_items: Bool = true, levels: LevelCount? = none) -> Text {
+  rows = @tree(with_items, levels)
   var lines: List<List<Text>> = [["total", "exclusive", "overlap"]]
   for row in rows { lines.push(@cells(row, rows)) }
   lines.push(figure_cells(@whole()) + ["(everything)"])

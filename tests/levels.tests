@@ -1,0 +1,155 @@
+import rollup { Member, Rollup, Row }
+import ./samples { category, chain, item }
+
+// Its tree has four levels, or three without the items.
+fn small_shop() -> Rollup {
+  categories = [
+    category("store"),
+    category("gifts", ["store"]),
+    category("kitchen", ["store"]),
+    category("mugs", ["gifts", "kitchen"]),
+  ]
+
+  items = [
+    item("candle", 120, ["gifts"]),
+    item("pan", 450, ["kitchen"]),
+    item("apron", 80, ["gifts", "kitchen"]),
+    item("blue mug", 200, ["mugs"]),
+    item("voucher", 50, []),
+  ]
+
+  Rollup.new(categories, items)
+}
+
+fn amounts_in(rows: [Row]) -> List<(Text, Int)> {
+  rows.map(row => (copy row.member.name(), row.amount))
+}
+
+test "one level has just the top-level items and categories" {
+  expect small_shop().tree(levels: 1) == [
+    Row { member: :item("voucher"), amount: 50, depth: 0, parent: none, shown_at: none },
+    Row { member: :category("store"), amount: 850, depth: 0, parent: none, shown_at: none },
+  ]
+}
+
+test "with no levels, the text has just its heading and the whole" {
+  expect small_shop().tree(levels: 0).is_empty()
+  expect small_shop().tree_text(levels: 0) == """
+    total  exclusive  overlap
+      900        900        0  (everything)
+
+    """
+}
+
+test "a row's figures count what isn't shown" {
+  expect small_shop().tree_text(levels: 2) == """
+    total  exclusive  overlap
+       50                      - voucher
+      850        850      280  store
+      400        120        0    gifts
+      730        450        0    kitchen
+      900        900        0  (everything)
+
+    """
+}
+
+test "a few levels can leave out the items too" {
+  expect amounts_in(small_shop().tree(with_items: false, levels: 2))
+    == [("store", 850), ("gifts", 400), ("kitchen", 730)]
+  expect small_shop().tree_text(with_items: false, levels: 2) == """
+    total  exclusive  overlap
+      850        850      280  store
+      400        120        0    gifts
+      730        450        0    kitchen
+      900        900        0  (everything)
+
+    """
+}
+
+test "an item is one level below its category" {
+  shop = small_shop()
+  text = shop.tree_text(levels: 3)
+  expect text.lines() == shop.tree_text().lines().filter(line => not line.contains("blue mug"))
+  expect text.lines().has("  200        200        0      mugs")
+}
+
+test "enough levels give the whole tree" {
+  shop = small_shop()
+  levels = each(4, 1_000_000, Int.max_value())
+  expect shop.tree(levels: levels) == shop.tree()
+  expect shop.tree_text(levels: levels) == shop.tree_text()
+  expect shop.tree(with_items: false, levels: 3) == shop.tree(with_items: false)
+  expect shop.tree_text(with_items: false, levels: 3) == shop.tree_text(with_items: false)
+}
+
+test "a narrowed hierarchy can show a few levels" {
+  narrowed = small_shop().narrow(without: ["gifts"])
+  expect amounts_in(narrowed.tree(levels: 2))
+    == [("voucher", 50), ("store", 450), ("gifts", 0), ("kitchen", 450)]
+  expect narrowed.tree_text(levels: 2).lines().last() == "  500        500        0  (everything)"
+}
+
+test "the top of a very deep hierarchy is a small text" {
+  expect Rollup.new(chain(30_000), [item("pin", 7, ["c29999"])]).tree_text(levels: 3) == """
+    total  exclusive  overlap
+        7          7        0  c0
+        7          7        0    c1
+        7          7        0      c2
+        7          7        0  (everything)
+
+    """
+}
+
+test "a line that isn't shown doesn't widen a column" {
+  items = [item("sale", 1_000_000_005, ["books"]), item("refund", -1_000_000_000, ["books"])]
+  expect Rollup.new([category("books")], items).tree_text(levels: 1) == """
+    total  exclusive  overlap
+        5          5        0  books
+        5          5        0  (everything)
+
+    """
+}
+
+// The whole tree has the mugs and the saucer at level 4, and points there from level 2.
+fn mugs_on_sale() -> Rollup {
+  categories = [
+    category("store"),
+    category("sale"),
+    category("gifts", ["store"]),
+    category("cups", ["gifts"]),
+    category("mugs", ["cups", "sale"]),
+  ]
+
+  Rollup.new(categories, [item("blue mug", 200, ["mugs"]), item("saucer", 30, ["cups", "sale"])])
+}
+
+test "what first appears below the last level is shown in full at its next place" {
+  expect mugs_on_sale().tree_text(levels: 3) == """
+    total  exclusive  overlap
+      230          0        0  store
+      230          0        0    gifts
+      230          0        0      cups
+      230          0        0  sale
+       30                        - saucer
+      200        200        0    mugs
+      200                          - blue mug
+      230        230      230  (everything)
+
+    """
+}
+
+test "what first appears on the last level is still pointed to from higher up" {
+  expect mugs_on_sale().tree_text(levels: 4) == """
+    total  exclusive  overlap
+      230          0        0  store
+      230          0        0    gifts
+      230          0        0      cups
+       30                            - saucer
+      200        200        0        mugs
+      230          0        0  sale
+       30                        - saucer (see under cups)
+      200                        mugs (see under cups)
+      230        230      230  (everything)
+
+    """
+}
