@@ -1,5 +1,5 @@
 // Runs every call on a large catalog, and checks sums that are known from how it's built.
-import rollup { Category, Item, Rollup }
+import rollup { Category, Item, Rollup, Row }
 
 const category_count = 100_000
 const item_count = 1_000_000
@@ -52,6 +52,15 @@ fn check_choosing(totals: Rollup) {
   check(totals.narrow(without: chosen).whole().total == rest, "narrowing to without")
 }
 
+fn check_levels(totals: Rollup, whole_tree: [Row]) {
+  level_count = whole_tree.map(row => row.depth + 1).max() else 0
+  check(totals.tree(levels: level_count) == whole_tree, "all of the levels")
+
+  rows = totals.tree(levels: 3)
+  check(rows.all(row => row.depth < 3) and rows[0] == whole_tree[0], "the top levels")
+  check(totals.tree_text(levels: 3).count("\n") == rows.size + 2, "the top levels' text")
+}
+
 fn main() {
   categories = List.filled_by(category_count, n => category(n))
   items = List.filled_by(item_count, n => item(n))
@@ -67,6 +76,7 @@ fn main() {
   check(rows.count(row => row.shown_at is none) == category_count + item_count, "the tree")
   check(totals.tree_text().count("\n") == rows.size + 2, "the text")
 
+  check_levels(totals, rows)
   check_listing(totals)
   check_choosing(totals)
 }

@@ -1,4 +1,4 @@
-import rollup { Item, Member, Rollup, Row }
+import rollup { Item, LevelCount, Member, Rollup, Row }
 import unicode
 import ./model
 import ./samples { Sample, Sketch, category, chain, item, shop, small_world, wide_store }
@@ -27,14 +27,18 @@ fn add_rows(
   parent: Size?,
   depth: Size,
   with_items: Bool = true,
+  levels: LevelCount? = none,
 ) {
+  level = depth + 1
+  if levels is some(last) and level > last { return }
+
   for member in members {
     shown_at: Size? = rows.find_where(row => row.member == member)
     rows.push(Row { member, amount: amount_of(sample, member), depth, parent, shown_at })
     if shown_at is none and member is :category(name) {
       items = sample.items.filter(item => with_items and item.categories.has(name))
       under = members_of(items, model.children_of(sample, name))
-      add_rows(edit rows, sample, under, rows.size - 1, depth + 1, with_items)
+      add_rows(edit rows, sample, under, rows.size - 1, depth + 1, with_items, levels)
     }
   }
 }
@@ -114,6 +118,55 @@ test "the tree and its text are the model's for every hierarchy of five categori
 
 test "the tree and its text are the model's with very many parents" {
   expect_model_agrees(wide_store(40))
+}
+
+// Tries every number of levels, up to one more than the whole tree has.
+fn expect_levels_agree(sample: Sample, with_items: Bool) {
+  totals = sample.totals()
+  whole_tree = totals.tree(with_items)
+  level_count = whole_tree.map(row => row.depth + 1).max() else 0
+  unfiled = sample.items.filter(item => with_items and item.categories.is_empty())
+  top_members = members_of(unfiled, model.top_level(sample))
+
+  for levels in 0..=level_count + 1 {
+    rows = totals.tree(with_items, levels)
+    var expected = List<Row>()
+    add_rows(edit expected, sample, top_members, none, 0, with_items, levels)
+    expect rows == expected
+    expect totals.tree_text(with_items, levels) == text_of(sample, expected)
+
+    // Whatever the model says, the whole tree's rows on these levels are all there, in order.
+    on_these_levels = places_in(whole_tree).filter(place => place.depth < levels)
+    expect places_in(rows).filter(place => on_these_levels.has(place)) == on_these_levels
+    expect rows.all(row => row.depth < levels)
+    if levels >= level_count { expect rows == whole_tree }
+  }
+}
+
+// A row without its positions, which depend on how many rows are shown above it.
+data Place { member: Member, amount: Int, depth: Size, under: Member? }
+
+fn places_in(rows: [Row]) -> List<Place> {
+  rows.map(row => Place {
+    member: row.member,
+    amount: row.amount,
+    depth: row.depth,
+    under: row.parent.map(at => rows[at].member),
+  })
+}
+
+test "any number of levels gives the model's rows and text" (sketch: Sketch, with_items: Bool) {
+  expect_levels_agree(sketch.sample(), with_items)
+}
+
+test "any number of levels gives the model's rows and text for every hierarchy of five categories" {
+  set_time_limit(120s)
+  for links in 0..1024 {
+    // The 32 items would make this slow, so each hierarchy gets every fourth one.
+    var sample = small_world(links)
+    sample.items = List.filled_by(8, n => sample.items[4 * n + links % 4])
+    for with_items in [true, false] { expect_levels_agree(sample, with_items) }
+  }
 }
 
 test "the text has each category's figures once, and says where to find a shared branch" {
