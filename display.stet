@@ -32,7 +32,9 @@ pub fn Rollup.tree(self, with_items: Bool = true, levels: LevelCount? = none) ->
     @is_true_row(result, at, with_items) and points_to_first(result, at)
   }
 
-  claim @has_every_link(result, with_items)
+  claim if levels is some(last) { result.all(row => row.depth + 1 <= last) }
+  claim if levels is none { @has_every_link(result, with_items) }
+  claim @fills_its_levels(result, with_items, levels)
   claim result.all_distinct(row => (row.member, row.parent))
   claim every at, row in result { is_inside_branch(result[..at], row.depth, row.parent) }
 
@@ -45,7 +47,7 @@ pub fn Rollup.tree(self, with_items: Bool = true, levels: LevelCount? = none) ->
     invariant are_first_rows(first_rows, placed)
     invariant every each: Placement {
       placed.count_of(each) + waiting.count_of(each)
-        == Int(@is_due(placed, first_rows, each, with_items))
+        == Int(@is_due(placed, first_rows, each, with_items, levels))
     }
 
     invariant every at, row in rows { is_inside_branch(rows[..at], row.depth, row.parent) }
@@ -54,7 +56,7 @@ pub fn Rollup.tree(self, with_items: Bool = true, levels: LevelCount? = none) ->
       every i in 0..j { waiting[i].depth <= waiting[j].depth }
     }
 
-    prove @is_due(placed, first_rows, next, with_items)
+    prove @is_due(placed, first_rows, next, with_items, levels)
     position = rows.size
     shown_at: Size? = first_rows.get(next.node)
     rows.push(@row(next, shown_at))
@@ -66,7 +68,7 @@ pub fn Rollup.tree(self, with_items: Bool = true, levels: LevelCount? = none) ->
     @add_waiting(edit waiting, category, next.depth + 1, position, with_items, levels)
   }
 
-  proof @layout_is_right(rows, placed, first_rows, with_items)
+  proof @layout_is_right(rows, placed, first_rows, with_items, levels)
   rows
 }
 
@@ -85,7 +87,10 @@ fn Rollup.add_waiting(
   claim every each: Placement {
     waiting.count_of(each)
       == (old waiting).count_of(each) + Int(
-        each.depth == depth and each.parent == parent and @is_filed(each.node, category, with_items)
+        each.depth == depth
+          and each.parent == parent
+          and is_shown(depth, levels)
+          and @is_filed(each.node, category, with_items)
       )
   }
 
@@ -230,6 +235,37 @@ spec fn Rollup.has_every_link(self, rows: [Row], with_items: Bool) -> Bool {
     and every number, item in @hierarchy.shape.items {
       every parent in item.categories {
         not with_items or @has_row(rows, :item(@hierarchy.item_names[number]), parent)
+      }
+    }
+}
+
+// Whether the top level is complete, and so is what's under each category's first row, as far as
+// those levels are shown.
+spec fn Rollup.fills_its_levels(self, rows: [Row], with_items: Bool, levels: LevelCount?) -> Bool {
+  (not is_shown(0, levels) or @has_rows_under(rows, top, with_items)) and every at, row in rows {
+    if row.shown_at is none
+        and is_shown(row.depth + 1, levels)
+        and @category_at(rows, at) is some(category) {
+      @has_rows_under(rows, category, with_items)
+    }
+  }
+}
+
+spec fn is_shown(depth: Int, levels: LevelCount?) -> Bool {
+  last = levels else return true
+  depth + 1 <= last
+}
+
+// Whether each of a category's children, and its items if they're wanted, has a row under it.
+spec fn Rollup.has_rows_under(self, rows: [Row], category: Size, with_items: Bool) -> Bool {
+  (every number, parents in @hierarchy.shape.parents {
+    if parents.has(category) {
+      @has_row(rows, :category(@hierarchy.names[number]), category)
+    }
+  })
+    and every number, item in @hierarchy.shape.items {
+      if with_items and item.categories.has(category) {
+        @has_row(rows, :item(@hierarchy.item_names[number]), category)
       }
     }
 }

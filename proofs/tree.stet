@@ -12,14 +12,17 @@ spec fn Rollup.is_filed(self, node: Node, category: Size, with_items: Bool) -> B
   }
 }
 
-// Whether a placement belongs at the top level, or under a category's first row.
+// Whether a placement is on a level that's shown, and belongs at the top or under a category's
+// first row.
 spec fn Rollup.is_due(
   self,
   placed: [Placement],
   first_rows: Map<Node, Size>,
   placement: Placement,
   with_items: Bool,
+  levels: LevelCount?,
 ) -> Bool {
+  if not is_shown(placement.depth, levels) { return false }
   at = placement.parent
     else return placement.depth == 0 and @is_filed(placement.node, top, with_items)
   at < placed.size
@@ -71,11 +74,12 @@ spec fn Rollup.is_laid_out(
   placed: [Placement],
   first_rows: Map<Node, Size>,
   with_items: Bool,
+  levels: LevelCount?,
 ) -> Bool {
   @are_rows_of(rows, placed, first_rows)
     and are_first_rows(first_rows, placed)
     and every each: Placement {
-      placed.count_of(each) == Int(@is_due(placed, first_rows, each, with_items))
+      placed.count_of(each) == Int(@is_due(placed, first_rows, each, with_items, levels))
     }
 }
 
@@ -85,19 +89,42 @@ proof fn Rollup.layout_is_right(
   placed: [Placement],
   first_rows: Map<Node, Size>,
   with_items: Bool,
+  levels: LevelCount?,
 ) {
-  require @is_laid_out(rows, placed, first_rows, with_items)
+  require @is_laid_out(rows, placed, first_rows, with_items, levels)
   claim every at in 0..rows.size {
     @is_true_row(rows, at, with_items) and points_to_first(rows, at)
   }
 
-  claim @has_every_link(rows, with_items)
+  claim every row in rows { is_shown(row.depth, levels) }
+  claim if levels is none { @has_every_link(rows, with_items) }
+  claim @fills_its_levels(rows, with_items, levels)
   claim rows.all_distinct(row => (row.member, row.parent))
 
-  prove every each in placed { @is_due(placed, first_rows, each, with_items) }
+  prove every each in placed { @is_due(placed, first_rows, each, with_items, levels) }
   prove every each in placed { each.node != :category(top) }
 
   counted_once(placed)
+  if is_shown(0, levels) {
+    @place_is_filled(rows, placed, first_rows, with_items, levels, top, 0, none)
+  }
+
+  prove every at, row in rows {
+    if row.shown_at is none
+        and is_shown(row.depth + 1, levels)
+        and @category_at(rows, at) is some(category) {
+      @has_rows_under(rows, category, with_items)
+    }
+  } by {
+    if row.shown_at is none
+        and is_shown(row.depth + 1, levels)
+        and placed[at].node is :category(number) {
+      @place_is_filled(rows, placed, first_rows, with_items, levels, number, row.depth + 1, at)
+    }
+  }
+
+  if levels is not none { return }
+
   prove every number, parents in @hierarchy.shape.parents {
     every parent in parents { @has_row(rows, :category(@hierarchy.names[number]), parent) }
   } by {
@@ -113,6 +140,45 @@ proof fn Rollup.layout_is_right(
   }
 }
 
+// If all that's filed in a category is due at one place, it all has rows there.
+proof fn Rollup.place_is_filled(
+  self,
+  rows: [Row],
+  placed: [Placement],
+  first_rows: Map<Node, Size>,
+  with_items: Bool,
+  levels: LevelCount?,
+  category: Size,
+  depth: Size,
+  parent: Size?,
+) {
+  require @is_laid_out(rows, placed, first_rows, with_items, levels)
+  require @category_at(rows, parent) == category
+  require every node: Node {
+    if @is_filed(node, category, with_items) {
+      @is_due(placed, first_rows, Placement { node, depth, parent }, with_items, levels)
+    }
+  }
+
+  claim @has_rows_under(rows, category, with_items)
+
+  prove every number, parents in @hierarchy.shape.parents {
+    if parents.has(category) {
+      @has_row(rows, :category(@hierarchy.names[number]), category)
+    }
+  } by {
+    prove placed.count_of(Placement { node: :category(number), depth, parent }) == 1
+  }
+
+  prove every number, item in @hierarchy.shape.items {
+    if with_items and item.categories.has(category) {
+      @has_row(rows, :item(@hierarchy.item_names[number]), category)
+    }
+  } by {
+    prove placed.count_of(Placement { node: :item(number), depth, parent }) == 1
+  }
+}
+
 // The category has a first row, since its own link to a parent has a row.
 proof fn Rollup.link_has_row(
   self,
@@ -124,7 +190,8 @@ proof fn Rollup.link_has_row(
   category: Size,
 ) {
   decreases category
-  require @is_laid_out(rows, placed, first_rows, with_items), @is_filed(node, category, with_items)
+  require @is_laid_out(rows, placed, first_rows, with_items, none)
+  require @is_filed(node, category, with_items)
   claim any at, each in placed {
     each.node == node and @category_at(rows, rows[at].parent) == category
   }
