@@ -50,6 +50,23 @@ The store's children add up to 1130, but its total is 850:
 ```
 That program is demo/main.stet. To run it here: `stet build demo/main.stet -o tmp/demo && tmp/demo`.
 
+## Just the top few levels
+Give `tree` or `tree_text` the number of `levels` to show. With those same sales:
+
+```stet
+Console.print(sales.tree_text(levels: 2))
+```
+```text
+total  exclusive  overlap
+  850        850      280  store
+  400        120        0    gifts
+  730        450        0    kitchen
+  850        850        0  (everything)
+```
+The top level is level 1, and the items and categories that are directly under a row are one level further down. A row's figures still count everything under it, shown or not. With 0 levels there are no rows, and the text has just its first and last lines. With at least as many as the tree has, you get the whole tree.
+
+A row never points to one that isn't shown. If the whole tree first has a shared branch or item below the last level, its first row that's shown takes that place.
+
 ## Listing, comparing and narrowing
 ```stet
 import local/rollup { Category, Item, Rollup }
@@ -107,7 +124,7 @@ That program is demo/questions.stet. To run it here: `stet build demo/questions.
 | `explain(name)` | The shared items and branches that make up its overlap, largest first, each with the children that repeat it. |
 | `whole()`, `explain_whole()` | The same for the whole hierarchy, as if it were one category above the top-level ones. |
 | `tree()` | The display tree, as a list of rows with depths. A shared branch is expanded where it first appears, and its other rows have that row's position in `shown_at`. |
-| `tree_text()` | That tree as the table above. Pass either call `with_items: false` for just the categories. |
+| `tree_text()` | That tree as the table above. Pass either call `with_items: false` for just the categories, `levels: 3` for just the top three levels, or both. |
 | `list(name)` | The name and amount of each item under a category, at any depth, in the order they were given, or none if there's no such category. Pass `only_exclusive: true` for just those of its exclusive total. |
 | `list_whole()` | All the items, even those in no category. |
 | `compare(names)` | A `Comparison` of any categories, even one under another. A name that's chosen twice counts once, at its first place. |
@@ -152,7 +169,7 @@ A shared part costs a step for each link on its separate paths. So the slow case
 | One item that's filed in 10,000 categories | `explain`, for all of them | 5 s |
 | 30,000 levels | `tree_text`, which indents each level | 2 GB |
 
-One call of `explain` can take about as long as `Rollup.new` did, or longer if its answer is very large. For great depths, use `tree` in place of `tree_text`.
+One call of `explain` can take about as long as `Rollup.new` did, or longer if its answer is very large. For great depths, use `tree` in place of `tree_text`, or pass `levels`. What's below the last level isn't visited, so the text of the top 3 of those 30,000 levels takes about a millisecond.
 
 On those 100,000 categories and million items, a listing takes 0.04 s, and comparing or narrowing by 1,000 names takes 0.3 s. Each goes through the whole hierarchy, however small its answer is. They can take longer in three ways:
 - `narrow` totals the kept items again, so it has the slow cases of `Rollup.new`. If every category has three random parents and every item three random categories, each takes 20 s at that size.
@@ -180,7 +197,9 @@ These are proved for any categories and items that you give `Rollup.new`. `stet 
 - The largest excesses come first, whatever their sign, and the names in `through` are sorted.
 
 **The rows of `tree`,** for every call that returns:
-- Each category has one row under each of its parents, or at the top level if it has none. So does each item, unless items are left out. There are no other rows, and each has the right amount and depth.
+- Without `levels`, each category has one row under each of its parents, or at the top level if it has none. So does each item, unless items are left out.
+- With `levels`, no row is below the last level. Down to that level, the top level is complete, and a category's first row has one row under it for each of its children, and for each of its items unless they're left out.
+- There are no other rows, and each has the right depth and the right amount, whatever the number of levels.
 - Only a member's first row has rows under it, and all its others point to that one.
 - A branch's rows stay together, so indenting each row by its depth puts it under its parent.
 
@@ -197,9 +216,10 @@ These are proved for any categories and items that you give `Rollup.new`. `stet 
 
 ## What's only tested
 - The order of the rows that share a parent.
+- That enough `levels` give the very same rows as leaving the option out.
 - All text: `tree_text`, and that of a `Problem`, a `Refusal`, a `Repeat` and a `Part`.
 - That an overflow names a category with no other overflow below it.
 - That a narrowed hierarchy puts its rows, and repeats that tie, in the same order as one that's built from its items.
 - That the calls for explanations and trees end, and that `tree_text` doesn't panic.
 
-The tests compare figures, explanations, listings, comparisons, narrowings, trees and their text with a plain model, on every loop-free way to link five categories and on generated hierarchies. They also try very wide ones, every way to link four categories for loops, amounts near the limits of an Int, and names that are nearly alike or look like the text's layout. test/large.stet runs a million items. No test is large enough to be refused for having over 2^30 categories or links, and the speeds above were measured by hand.
+The tests compare figures, explanations, listings, comparisons, narrowings, trees and their text (at every number of levels) with a plain model, on every loop-free way to link five categories and on generated hierarchies. They also try very wide ones, every way to link four categories for loops, amounts near the limits of an Int, and names that are nearly alike or look like the text's layout. test/large.stet runs a million items. No test is large enough to be refused for having over 2^30 categories or links, and the speeds above were measured by hand.
