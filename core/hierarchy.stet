@@ -248,12 +248,15 @@ fn upward_graph(categories: [Category]) -> Graph fails Problem {
 
     for done, parent in category.parents {
       invariant links.size == categories[..position].sum(each => each.parents.size) + done
+
+      // The earlier categories keep their links.
       invariant every child in 0..position {
         every each in categories[child].parents {
           positions.get(each) is some(at) and links.has((child, at))
         }
       }
 
+      // This category has a link to each of its parents so far.
       invariant every each in category.parents[..done] {
         positions.get(each) is some(at) and links.has((position, at))
       }

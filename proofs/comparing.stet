@@ -119,6 +119,7 @@ proof fn Rollup.sorting_orders_parts(self, before: [Part], after: [Part]) {
       @starts_earlier(after[at - 1], after[at])
     }
   } by {
+    // The sort is stable.
     tied_items_kept_order(after, before, at - 1, at, is_larger_part)
   }
 }

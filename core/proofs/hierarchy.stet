@@ -59,12 +59,13 @@ pub proof fn Hierarchy.rules_out_loop(self, categories: [Category], items: [Item
   claim not is_loop(categories, names)
 
   if is_loop(categories, names) {
-    prove every at in 0..names.size { @numbers.has(names[at]) }
     prove every at in 1..names.size { @numbers[names[at]] < @numbers[names[at - 1]] } by {
       @parent_is_first(categories, items, names[at - 1], names[at])
     }
 
     prove every at in 0..names.size { @numbers[names[at]] <= @numbers[names[0]] }
+
+    // But the step that closes the loop would have to lead to a lower number too.
     @parent_is_first(categories, items, names[names.size - 1], names[0])
   }
 }
