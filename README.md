@@ -186,22 +186,25 @@ These are proved for any categories and items that you give `Rollup.new`. `stet 
 - The whole's total is the plain sum of all the items. If no amount is negative, a category's total is at least that of any item or child in it, at least its exclusive total, and at most the whole's.
 
 **Refusals:**
-- A loop, a name that's used twice and an unknown category are always refused.
-- Nothing is refused for a problem that it doesn't have. The categories that are named as a loop really form one, and a category that's named for an overflow really has a figure that doesn't fit in an Int.
-- `Rollup.new` always ends. It can't panic, unless a sum overflows 128 bits, which is checked at run time. `figures`, `whole` and `tree` can't panic. Nor can an explanation, except at one index in its search for the categories below, which is checked at run time. None of this covers running out of memory.
+- `Rollup.new` always refuses a loop, a name that's used twice and an unknown category.
+- It refuses nothing for a problem that it doesn't have. The categories that are named as a loop really form one, and a category that's named for an overflow really has a figure that doesn't fit in an Int.
+- `compare` and `narrow` refuse the first unknown name. Otherwise they refuse exactly when something in their answer doesn't fit in an Int.
 
 **An explanation,** for every call that returns:
-- Its repeats' excesses add up to the overlap.
-- Each repeat is a real item or category with the right amount, which isn't 0. It's counted at least twice, and `is_own` and `through` say just where.
-- It has one entry for each item or category whose amount isn't 0, that's counted more than once, and that doesn't belong to one lower category alone. It has no others.
+- Its repeats' excesses add up to the overlap. An excess is a repeat's amount, for each time that it's counted after the first.
+- Each repeat is a real item or category. It's counted at least twice, and `is_own` and `through` say just where.
+- A repeat has its item's amount, or its category's exclusive total. So a category's amount here can differ from its total in the tree.
+- There's one repeat for each item or category whose amount isn't 0, that's counted more than once, and that doesn't belong to one lower category alone. There are no others.
 - The largest excesses come first, whatever their sign, and the names in `through` are sorted.
 
 **The rows of `tree`,** for every call that returns:
 - Without `levels`, each category has one row under each of its parents, or at the top level if it has none. So does each item, unless items are left out.
-- With `levels`, no row is below the last level. Down to that level, the top level is complete, and a category's first row has one row under it for each of its children, and for each of its items unless they're left out.
+- With `levels`, no row is below the last level. The top level is complete, unless you ask for 0. A category's first row has all its children under it, and any items that you asked for, unless that row is on the last level.
 - There are no other rows, and each has the right depth and the right amount, whatever the number of levels.
-- Only a member's first row has rows under it, and all its others point to that one.
+- If a category or an item has several rows, the later ones point to the first, and have nothing under them.
 - A branch's rows stay together, so indenting each row by its depth puts it under its parent.
+
+A few levels don't always show everything that's within that many levels of the top. If a shared category's first row is on the last level, its contents aren't shown under any of its rows, even one that's higher up. Asking for one more level can therefore remove rows.
 
 **A listing** has just the items that its figure counts, each once with its name and amount, in the order they were given, and adds up to that figure. It's none just for an unknown category.
 
@@ -210,9 +213,13 @@ These are proved for any categories and items that you give `Rollup.new`. `stet 
 - It has one part for each combination that some item is under, and no other. Each has the right categories, items and amount, and all are in the orders described above.
 - Every item under a chosen category is in exactly one part, and no other item is in any. The parts add up to the total, and those that name a category add up to that category's total.
 
-**A narrowed hierarchy** has every category and link, and just the items that meet its conditions, with their filings and in their order. Its figures are right for those items, and what's proved of the other calls holds for it too. Narrowing to any of some categories, and to without them, gives two wholes that add up to the original.
+**A narrowed hierarchy** has every category and link, and just the items that meet its conditions, with their filings and in their order. Its figures are right for those items, and what's proved of the other calls holds for it too. Narrowing by `any_of` and by `without`, with the same one or more names, gives two wholes that add up to the original.
 
-`compare` and `narrow` refuse the first unknown name. Otherwise they refuse exactly when something in their answer doesn't fit in an Int. They and the listings always end, and can't panic, apart from the same 128-bit overflow in `narrow` as in `Rollup.new`.
+**Ending and panics,** unless memory runs out:
+- `Rollup.new`, `compare`, `narrow` and the listings always end.
+- `figures`, `whole`, `compare` and the listings can't panic.
+- `tree` can't panic if `levels` is left out or is at least 0. A negative number does panic, so check one that a user typed with `LevelCount.of(n)`, which is none if it's negative.
+- `Rollup.new` and `narrow` can only panic if a sum overflows 128 bits, and an explanation only at one index in its search for the categories below. Both are checked at run time.
 
 ## What's only tested
 - The order of the rows that share a parent.
