@@ -48,3 +48,35 @@ With 4 levels the blue mug is nowhere, though it's on level 3 by way of sale, an
 **4. One item is enough for an accepted slow case.** With 30,000 categories, each under both the one before and the first, `Rollup.new` took 26 s. Asking for a few levels doesn't avoid that.
 
 **5. Look-alike characters aren't quoted in `tree_text`.** A top-level name that begins with blank characters such as U+2800 or U+3164 looks like a child of the line above, and a category `– sale`, with an en dash, looks like an item.
+
+## 2027-01-07, at 825fe68
+No new bug was found. The code hasn't changed since the review above, so its bug and its five questions still stand.
+
+### What was tried
+This review looked where that one didn't, again from a separate program that imports the package.
+- 12,000 random hierarchies of up to 140 categories, given in any order, with ties, refunds, amounts at both ends of an Int and planted mistakes. All of these matched a new model in Python, which explains an overlap one item at a time:
+  - 1.1 million explanations, before and after narrowing, with their text. Some 1,200 had an excess that doesn't fit in an Int.
+  - 24,000 comparisons with their parts' text, 1,300 of them of more than 64 categories.
+  - 4,700 refusals, for loops, repeated or unknown names and overflows, often with several problems at once.
+- Every Unicode character in `tree_text`, both at the start of a name and inside one. None adds a line, and no control character gets through.
+- The tree before and after the ticket, on 100,000 categories and a million items. Without `levels`, the text is the same to the byte, and it and the rows take as long as they did.
+- For time: a million items that are each in eight separate trees, calendars with running and rolling totals, layers that are fully linked, a name of 1 MB, long names that are nearly alike, and one parent named two million times.
+- `stet release` passes on a clean clone, and so does `stet prove deps` in the program that imports it.
+
+### For the owner to decide
+These also follow from gaps that NOTES.md or README.md names, so they aren't counted as bugs.
+
+**1. Filing an item somewhere else changes how an overlap is explained.** Gifts and kitchen are under store, mugs is under both, and sale is at the top level. Blue mug, 200, and red mug, 5, are in mugs. The store's overlap is explained by `the category 'mugs' (205) is counted 2 times`. Put the blue mug in sale too, and the overlap is still 205, but it reads:
+```text
+the item 'blue mug' (200) is counted 2 times: through 'gifts', 'kitchen'
+the category 'mugs' (5) is counted 2 times: through 'gifts', 'kitchen'
+```
+The tree shows 205 for mugs, and this text doesn't say that the 5 is only part of it. With both mugs in sale, mugs isn't named at all, though its two parents are the whole cause. So where every item also has a brand or a date in a separate tree, an explanation lists single items and never a shared branch. The sums are right. Should what's outside a category affect its explanation?
+
+**2. A large comparison can use up the memory, even when its answer is small.** With 300,000 top-level categories and one item in each, comparing them all took 7 s and 11 GB, for 300,000 parts of one name and one item. With 100,000 it took 1.3 GB, so at that rate 500,000 would need 30 GB. README.md mentions a bit for each category and chosen name, but gives only a time.
+
+**3. An ordinary calendar is one of the accepted slow cases.** Take ten years of days, each under its own running total, which is under the next day's. With a million sales that are each filed under a day, `Rollup.new` took 0.3 s. With each also in one of ten top-level product categories, it took 20 s, and `explain_whole` 23 s more.
+
+**4. Names that look the same count as two, without a warning.** The items `"mug"` and `"mug "`, of 200 each, aren't refused as a repeat, and total 400. `tree_text` quotes a space at the start of a name but not at its end, so their lines look the same. So do the categories `"caf\u{e9}"` and `"cafe\u{301}"`. If only the first exists, an item in the second is refused with `'café', which isn't a category`.
+
+**5. An explanation's text passes a name's terminal escapes on.** An item named `"mug\u{1b}[2J"` in two categories is safe in `tree_text`. But the text of its repeat has the escape, which clears the screen, and README.md's first example prints that text just after the table. This matters if names come from outside, as from a supplier's file.
