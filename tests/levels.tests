@@ -153,3 +153,61 @@ test "what first appears on the last level is still pointed to from higher up" {
 
     """
 }
+
+// The whole tree has five levels, or four without the blue mug.
+fn blue_mug_on_sale() -> Rollup {
+  categories = [
+    category("store"),
+    category("sale"),
+    category("gifts", ["store"]),
+    category("cups", ["gifts"]),
+    category("mugs", ["cups", "sale"]),
+  ]
+
+  Rollup.new(categories, [item("blue mug", 200, ["mugs"])])
+}
+
+test "one more level doesn't take a row away" {
+  shop = blue_mug_on_sale()
+  text = shop.tree_text(levels: 4)
+  expect text == """
+    total  exclusive  overlap
+      200          0        0  store
+      200          0        0    gifts
+      200          0        0      cups
+      200                            mugs (see under sale)
+      200          0        0  sale
+      200        200        0    mugs
+      200                          - blue mug
+      200        200      200  (everything)
+
+    """
+  expect shop.tree_text(levels: 3).lines() == text.lines().filter(line => not line.contains("(see"))
+}
+
+test "if the whole tree fits, a shared branch stays at its first row" {
+  shop = blue_mug_on_sale()
+  expect shop.tree(levels: 5) == shop.tree()
+  expect shop.tree(with_items: false, levels: 4) == shop.tree(with_items: false)
+  expect shop.tree_text(levels: 5).contains("mugs (see under cups)")
+  expect shop.tree_text(with_items: false, levels: 4).contains("mugs (see under cups)")
+}
+
+test "a row can point to a later one" {
+  categories = [
+    category("store"),
+    category("sale"),
+    category("gifts", ["store"]),
+    category("mugs", ["gifts", "sale"]),
+    category("travel mugs", ["mugs"]),
+  ]
+
+  expect Rollup.new(categories, []).tree(levels: 3) == [
+    Row { member: :category("store"), amount: 0, depth: 0, parent: none, shown_at: none },
+    Row { member: :category("gifts"), amount: 0, depth: 1, parent: 0, shown_at: none },
+    Row { member: :category("mugs"), amount: 0, depth: 2, parent: 1, shown_at: 4 },
+    Row { member: :category("sale"), amount: 0, depth: 0, parent: none, shown_at: none },
+    Row { member: :category("mugs"), amount: 0, depth: 1, parent: 3, shown_at: none },
+    Row { member: :category("travel mugs"), amount: 0, depth: 2, parent: 4, shown_at: none },
+  ]
+}
