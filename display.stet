@@ -35,6 +35,7 @@ pub fn Rollup.tree(self, with_items: Bool = true, levels: LevelCount? = none) ->
   claim if levels is some(last) { result.all(row => row.depth + 1 <= last) }
   claim if levels is none { @has_every_link(result, with_items) }
   claim @fills_its_levels(result, with_items, levels)
+  claim @has_every_filing(result, with_items, levels)
   claim result.all_distinct(row => (row.member, row.parent))
   claim every at, row in result { is_inside_branch(result[..at], row.depth, row.parent) }
 
@@ -246,6 +247,15 @@ spec fn Rollup.fills_its_levels(self, rows: [Row], with_items: Bool, levels: Lev
     if row.shown_at is none
         and is_shown(row.depth + 1, levels)
         and @category_at(rows, at) is some(category) {
+      @has_rows_under(rows, category, with_items)
+    }
+  }
+}
+
+// Whether each filing that some path from the top reaches within the levels has a row.
+spec fn Rollup.has_every_filing(self, rows: [Row], with_items: Bool, levels: LevelCount?) -> Bool {
+  every category in 0..@hierarchy.names.size {
+    if levels is not some(last) or @hierarchy.shape.is_reached_in(category, last - 1) {
       @has_rows_under(rows, category, with_items)
     }
   }

@@ -65,6 +65,17 @@ pub spec fn Shape.is_child(self, category: Int, parent: Size) -> Bool {
   0 <= category < @parents.size and @parents[category].has(parent)
 }
 
+// Whether some path of at most this many links leads from the top to a category.
+pub spec fn Shape.is_reached_in(self, category: Int, links: Int) -> Bool {
+  decreases max(category, 0)
+
+  claim if result { links >= 0 }
+
+  if category == top { return links >= 0 }
+  top < category < @parents.size
+    and any parent in @parents[category] { @is_reached_in(parent, links - 1) }
+}
+
 // How often something that's filed under `parents` is counted, when a category's own items and its
 // children's totals are added up.
 pub spec fn Shape.times_counted(self, parents: [Size], category: Size) -> Int {

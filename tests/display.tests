@@ -35,12 +35,22 @@ fn add_rows(
   for member in members {
     shown_at: Size? = rows.find_where(row => row.member == member)
     rows.push(Row { member, amount: amount_of(sample, member), depth, parent, shown_at })
-    if shown_at is none and member is :category(name) {
-      items = sample.items.filter(item => with_items and item.categories.has(name))
-      under = members_of(items, model.children_of(sample, name))
+    if shown_at is none {
+      under = members_under(sample, member, with_items)
       add_rows(edit rows, sample, under, rows.size - 1, depth + 1, with_items, levels)
     }
   }
+}
+
+fn top_members(sample: Sample, with_items: Bool) -> List<Member> {
+  unfiled = sample.items.filter(item => with_items and item.categories.is_empty())
+  members_of(unfiled, model.top_level(sample))
+}
+
+fn members_under(sample: Sample, member: Member, with_items: Bool) -> List<Member> {
+  :category(name) = member else return []
+  items = sample.items.filter(item => with_items and item.categories.has(name))
+  members_of(items, model.children_of(sample, name))
 }
 
 fn members_of(items: [Item], categories: [Text]) -> List<Member> {
@@ -125,13 +135,11 @@ fn expect_levels_agree(sample: Sample, with_items: Bool) {
   totals = sample.totals()
   whole_tree = totals.tree(with_items)
   level_count = whole_tree.map(row => row.depth + 1).max() else 0
-  unfiled = sample.items.filter(item => with_items and item.categories.is_empty())
-  top_members = members_of(unfiled, model.top_level(sample))
 
   for levels in 0..=level_count + 1 {
     rows = totals.tree(with_items, levels)
     var expected = List<Row>()
-    add_rows(edit expected, sample, top_members, none, 0, with_items, levels)
+    add_rows(edit expected, sample, top_members(sample, with_items), none, 0, with_items, levels)
     expect rows == expected
     expect totals.tree_text(with_items, levels) == text_of(sample, expected)
 
@@ -167,6 +175,45 @@ test "any number of levels gives the model's rows and text for every hierarchy o
     sample.items = List.filled_by(8, n => sample.items[4 * n + links % 4])
     for with_items in [true, false] { expect_levels_agree(sample, with_items) }
   }
+}
+
+// Follows every path down from the top, and knows nothing of where a branch is expanded.
+fn filings_within(sample: Sample, with_items: Bool, levels: Size) -> Set<(Member, Member?)> {
+  var filings = Set<(Member, Member?)>()
+  var on_level = top_members(sample, with_items).map(member => filing(member, none))
+  for _ in 0..levels {
+    filings.extend(on_level)
+    on_level = Set.of(on_level.map(each => each.0))
+      .keys()
+      .flat_map(
+        above => members_under(sample, above, with_items).map(member => filing(member, above))
+      )
+  }
+
+  filings
+}
+
+fn filing(member: Member, under: Member?) -> (Member, Member?) { (member, under) }
+
+fn expect_nothing_is_lost(sample: Sample, with_items: Bool) {
+  totals = sample.totals()
+  for levels in 0..=sample.categories.size + 1 {
+    rows = totals.tree(with_items, levels)
+    filings = places_in(rows).map(place => filing(place.member, place.under))
+    expected = filings_within(sample, with_items, levels)
+    expect Set.of(filings) == expected and filings.size == expected.size
+
+    // Each member is shown in full once. Its other rows point there, and have nothing under them.
+    for at, row in rows {
+      in_full = rows.find_where(each => each.member == row.member and each.shown_at is none)
+      expect in_full == (row.shown_at else at)
+      if row.parent is some(parent) { expect rows[parent].shown_at is none }
+    }
+  }
+}
+
+test "any number of levels has each filing within them, once" (sketch: Sketch, with_items: Bool) {
+  expect_nothing_is_lost(sketch.sample(), with_items)
 }
 
 test "the text has each category's figures once, and says where to find a shared branch" {
