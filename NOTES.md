@@ -1,11 +1,7 @@
 # Notes
 
 ## Open questions
-- **Where is a shared branch expanded, if the whole tree expands it below the last level?** The
-  ticket doesn't say. It's taken to be at its first row that's shown, since rule 6 doesn't let a row
-  point to one that isn't there. So a few levels can have rows that the whole tree has only further
-  down. If that first row is on the last level, nothing is under it, and the branch's later rows
-  still point to it, even those that are higher up.
+None.
 
 ## Rules that must always hold
 1. An item counts exactly once toward every category above it, however many paths lead there, and
@@ -14,8 +10,9 @@
 3. An exclusive total has just the items that can't be reached without going through the category.
 4. The explanation of an overlap names what was repeated and where, and adds up to that overlap.
 5. A loop of categories is refused and named, and a hierarchy without one is never refused as a loop.
-6. The display tree leaves nothing out but what's below the last level that was asked for. It
-   expands each shared branch once, and points to that place from every other.
+6. With any number of levels, the display tree has one row for each filing that some path from the
+   top reaches within them, and no other. It expands each shared branch that's shown once, and
+   points to that place from every other.
 7. A figure is exact, or else the input is refused. Nothing is wrapped, rounded or dropped.
 8. A listing has exactly the items that its figure counts, and adds up to that figure.
 9. In a comparison, every item under a chosen category is in exactly one part, and no other item is

@@ -65,7 +65,7 @@ total  exclusive  overlap
 ```
 The top level is level 1, and the items and categories that are directly under a row are one level further down. A row's figures still count everything under it, shown or not. With 0 levels there are no rows, and the text has just its first and last lines. With at least as many as the tree has, you get the whole tree.
 
-A row never points to one that isn't shown. If the whole tree first has a shared branch or item below the last level, its first row that's shown takes that place.
+There's one row for each filing that some path from the top reaches within those levels. To make room for them, when the whole tree has more levels than you asked for, a shared category is expanded at its highest row, or the first of those in a tie. Its other rows point there, even earlier ones. A shared item is always shown in full at its first row.
 
 ## Listing, comparing and narrowing
 ```stet
@@ -123,7 +123,7 @@ That program is demo/questions.stet. To run it here: `stet build demo/questions.
 | `figures(name)` | A category's `Figures`, or none if there's no such category. |
 | `explain(name)` | The shared items and branches that make up its overlap, largest first, each with the children that repeat it. |
 | `whole()`, `explain_whole()` | The same for the whole hierarchy, as if it were one category above the top-level ones. |
-| `tree()` | The display tree, as a list of rows with depths. A shared branch is expanded where it first appears, and its other rows have that row's position in `shown_at`. |
+| `tree()` | The display tree, as a list of rows with depths. A shared branch is expanded once, which in the whole tree is where it first appears. Its other rows have that row's position in `shown_at`. |
 | `tree_text()` | That tree as the table above. Pass either call `with_items: false` for just the categories, `levels: 3` for just the top three levels, or both. |
 | `list(name)` | The name and amount of each item under a category, at any depth, in the order they were given, or none if there's no such category. Pass `only_exclusive: true` for just those of its exclusive total. |
 | `list_whole()` | All the items, even those in no category. |
@@ -203,8 +203,6 @@ These are proved for any categories and items that you give `Rollup.new`. `stet 
 - There are no other rows, and each has the right depth and the right amount, whatever the number of levels.
 - If a category or an item has several rows, the later ones point to the first, and have nothing under them.
 - A branch's rows stay together, so indenting each row by its depth puts it under its parent.
-
-A few levels don't always show everything that's within that many levels of the top. If a shared category's first row is on the last level, its contents aren't shown under any of its rows, even one that's higher up. Asking for one more level can therefore remove rows.
 
 **A listing** has just the items that its figure counts, each once with its name and amount, in the order they were given, and adds up to that figure. It's none just for an unknown category.
 

@@ -2,7 +2,7 @@
 
 part of rollup
 
-// One line of the display tree. `parent` and `shown_at` are the positions of earlier rows.
+// One line of the display tree. `parent` and `shown_at` are the positions of other rows.
 pub data Row {
   member: Member,
   // A category's total, or an item's amount.
@@ -10,7 +10,8 @@ pub data Row {
   // At the top level, the depth is 0 and there's no parent.
   depth: Size,
   parent: Size?,
-  // Where the member first appeared, if this row only points there. Such a row has none under it.
+  // Where the member is shown in full, if this row only points there. Such a row has none under it.
+  // When some levels are left out, it may point to a later row.
   shown_at: Size?,
 }
 
@@ -19,57 +20,103 @@ pub type LevelCount = Int where it >= 0
 
 type Node = category(Size) | item(Size)
 
-// A row that's waiting for its turn.
+// Where a row goes.
 type Placement { node: Node, depth: Size, parent: Size? }
+
+// The rows' placements from top to bottom, and the position where each category is expanded.
+type Layout { placed: List<Placement>, expanded_at: Map<Size, Size> }
 
 // Returns the display tree from top to bottom, with a row for each place where something is filed.
 // A category is followed by its items and then its children, in the order that they were given. A
-// shared branch is expanded where it first appears, and its other rows point there. With `levels`,
-// nothing below that level is visited, so only a row that's shown counts as an appearance.
+// shared branch or item is shown in full at its first row, and its other rows point there.
+//
+// With `levels`, it has each filing that some path reaches within them, and nothing below them is
+// visited. If the whole tree has more levels, a shared branch is expanded at its highest row
+// instead, or the first of those, since a lower row may have no room for what's under it.
 pub fn Rollup.tree(self, with_items: Bool = true, levels: LevelCount? = none) -> List<Row> {
   claim never panics
   claim every at in 0..result.size {
-    @is_true_row(result, at, with_items) and points_to_first(result, at)
+    @is_true_row(result, at, with_items) and is_shown_once(result, at)
   }
 
   claim if levels is some(last) { result.all(row => row.depth + 1 <= last) }
-  claim if levels is none { @has_every_link(result, with_items) }
-  claim @fills_its_levels(result, with_items, levels)
   claim @has_every_filing(result, with_items, levels)
   claim result.all_distinct(row => (row.member, row.parent))
   claim every at, row in result { is_inside_branch(result[..at], row.depth, row.parent) }
+  claim every at, row in result {
+    if levels is none or row.member is :item(_) { points_to_first(result, at) }
+  }
 
-  var rows = List<Row>(), first_rows = Map<Node, Size>(), waiting = List<Placement>()
-  spec var placed = List<Placement>()
+  // A branch is only left at a row that isn't its highest if this is the whole tree.
+  claim @is_whole_tree(result, with_items) or every at, row in result {
+    if row.member is :category(_) { points_to_highest(result, at) }
+  }
+
+  var layout = @lay_out(with_items, levels, Map())
+  if levels is some(last) and @is_cut_short(layout, with_items, last) {
+    layout = @lay_out(with_items, levels, @highest_levels(last))
+  }
+
+  @rows_of(layout)
+}
+
+// Walks down from the top, and expands each category at its first row that isn't below its level in
+// `lowest`. A category that has no level there is expanded at its first row.
+fn Rollup.lay_out(self, with_items: Bool, levels: LevelCount?, lowest: Map<Size, Int>) -> Layout {
+  var placed = List<Placement>(), expanded_at = Map<Size, Size>(), waiting = List<Placement>()
   @add_waiting(edit waiting, top, 0, none, with_items, levels)
 
   while waiting.pop() is some(next) {
-    invariant @are_rows_of(rows, placed, first_rows)
-    invariant are_first_rows(first_rows, placed)
-    invariant every each: Placement {
-      placed.count_of(each) + waiting.count_of(each)
-        == Int(@is_due(placed, first_rows, each, with_items, levels))
-    }
-
-    invariant every at, row in rows { is_inside_branch(rows[..at], row.depth, row.parent) }
-    invariant every each in waiting { is_inside_branch(rows, each.depth, each.parent) }
-    invariant every j in 0..waiting.size {
-      every i in 0..j { waiting[i].depth <= waiting[j].depth }
-    }
-
-    prove @is_due(placed, first_rows, next, with_items, levels)
-    position = rows.size
-    shown_at: Size? = first_rows.get(next.node)
-    rows.push(@row(next, shown_at))
-    spec placed = placed + [next]
-    if shown_at is not none { continue }
-
-    first_rows[next.node] = position
+    position = placed.size
+    placed.push(next)
     :category(category) = next.node else continue
+    if expanded_at.has(category) { continue }
+    if lowest.get(category) is some(level) and next.depth >= level { continue }
+
+    expanded_at[category] = position
     @add_waiting(edit waiting, category, next.depth + 1, position, with_items, levels)
   }
 
-  proof @layout_is_right(rows, placed, first_rows, with_items, levels)
+  Layout { placed, expanded_at }
+}
+
+// Whether a category is expanded on the last level, though it has something to show under it.
+fn Rollup.is_cut_short(self, layout: Layout, with_items: Bool, last: LevelCount) -> Bool {
+  layout.expanded_at.any((category, at) => {
+    has_items = with_items and not @hierarchy.items[category].is_empty()
+    layout.placed[at].depth + 1 >= last
+      and (has_items or not @hierarchy.children[category].is_empty())
+  })
+}
+
+// Returns the highest level of each category that some path reaches by the `last`. The top's is 0.
+fn Rollup.highest_levels(self, last: LevelCount) -> Map<Size, Int> {
+  var highest = Map<Size, Int>(), on_level: List<Size> = [top]
+  highest[top] = 0
+  for level in 0..last {
+    below = on_level.flat_map(parent => @hierarchy.children[parent])
+    on_level.clear()
+    for child in below {
+      if highest.has(child) { continue }
+      highest[child] = level + 1
+      on_level.push(child)
+    }
+  }
+
+  highest
+}
+
+fn Rollup.rows_of(self, layout: Layout) -> List<Row> {
+  var rows = List<Row>(), first_rows = Map<Size, Size>()
+  for position, placement in layout.placed {
+    in_full: Size = match placement.node {
+      :category(number) => layout.expanded_at[number]
+      :item(number) => first_rows.get_or_insert(number, position)
+    }
+
+    rows.push(@row(placement, if in_full == position { none } else { in_full }))
+  }
+
   rows
 }
 
@@ -228,28 +275,26 @@ spec fn points_to_first(rows: [Row], at: Int) -> Bool {
     and every earlier in 0..first { rows[earlier].member != row.member }
 }
 
-// Whether each category, and each item if they're wanted, has a row under each of its parents.
-spec fn Rollup.has_every_link(self, rows: [Row], with_items: Bool) -> Bool {
-  (every number, parents in @hierarchy.shape.parents {
-    every parent in parents { @has_row(rows, :category(@hierarchy.names[number]), parent) }
-  })
-    and every number, item in @hierarchy.shape.items {
-      every parent in item.categories {
-        not with_items or @has_row(rows, :item(@hierarchy.item_names[number]), parent)
-      }
-    }
+// Whether just one of a member's rows shows it in full, and this is that row or points to it.
+spec fn is_shown_once(rows: [Row], at: Int) -> Bool {
+  row = rows.get(at) else return false
+  in_full = row.shown_at else at
+  rows.get(in_full)?.member == row.member and every position, other in rows {
+    if other.member == row.member { (other.shown_at is none) == (position == in_full) }
+  }
 }
 
-// Whether the top level is complete, and so is what's under each category's first row, as far as
-// those levels are shown.
-spec fn Rollup.fills_its_levels(self, rows: [Row], with_items: Bool, levels: LevelCount?) -> Bool {
-  (not is_shown(0, levels) or @has_rows_under(rows, top, with_items)) and every at, row in rows {
-    if row.shown_at is none
-        and is_shown(row.depth + 1, levels)
-        and @category_at(rows, at) is some(category) {
-      @has_rows_under(rows, category, with_items)
-    }
-  }
+// Whether a row points nowhere, or to a higher one, or to an earlier one on its own level.
+spec fn points_to_highest(rows: [Row], at: Int) -> Bool {
+  row = rows.get(at) else return false
+  position = row.shown_at else return true
+  rows.get(position) is some(in_full)
+    and (in_full.depth < row.depth or (in_full.depth == row.depth and position < at))
+}
+
+spec fn Rollup.is_whole_tree(self, rows: [Row], with_items: Bool) -> Bool {
+  @has_every_filing(rows, with_items, none)
+    and every at in 0..rows.size { points_to_first(rows, at) }
 }
 
 // Whether each filing that some path from the top reaches within the levels has a row.

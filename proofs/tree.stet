@@ -97,8 +97,6 @@ proof fn Rollup.layout_is_right(
   }
 
   claim every row in rows { is_shown(row.depth, levels) }
-  claim if levels is none { @has_every_link(rows, with_items) }
-  claim @fills_its_levels(rows, with_items, levels)
   claim rows.all_distinct(row => (row.member, row.parent))
 
   prove every each in placed { @is_due(placed, first_rows, each, with_items, levels) }

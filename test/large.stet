@@ -59,6 +59,18 @@ fn check_levels(totals: Rollup, whole_tree: [Row]) {
   rows = totals.tree(levels: 3)
   check(rows.all(row => row.depth < 3) and rows[0] == whole_tree[0], "the top levels")
   check(totals.tree_text(levels: 3).count("\n") == rows.size + 2, "the top levels' text")
+
+  // Each level only adds rows, since it reaches all that the one before did.
+  var row_count = 0
+  for levels in 1..=level_count {
+    shown = totals.tree(levels: levels)
+    check(shown.size >= row_count, "one more level")
+    check(
+      shown.all(row => row.shown_at is not some(at) or shown[at].member == row.member),
+      "the pointers",
+    )
+    row_count = shown.size
+  }
 }
 
 fn main() {

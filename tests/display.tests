@@ -1,4 +1,4 @@
-import rollup { Item, LevelCount, Member, Rollup, Row }
+import rollup { Item, Member, Rollup, Row }
 import unicode
 import ./model
 import ./samples { Sample, Sketch, category, chain, item, shop, small_world, wide_store }
@@ -19,25 +19,62 @@ test "a tree can be empty, or very deep" {
   expect Rollup.new(chain(50_000), []).tree().last()?.depth == 49_999
 }
 
-// The model: walks down from each of `members`, and stops at any that already has a row.
+// The model of the whole tree: each member is shown in full at its first row.
+fn whole_tree_of(sample: Sample, with_items: Bool) -> List<Row> {
+  rows_of(sample, with_items, sample.categories.size + 1, Map())
+}
+
+// The model of a few levels. If the whole tree has more, each category is expanded at its highest.
+fn levels_of(sample: Sample, with_items: Bool, levels: Size) -> List<Row> {
+  whole_tree = whole_tree_of(sample, with_items)
+  if whole_tree.all(row => row.depth < levels) { return whole_tree }
+
+  var depths = Map<Member, Size>(), on_level = top_members(sample, false)
+  for depth in 0..levels {
+    for member in on_level { _ = depths.get_or_insert(member, depth) }
+    on_level = Set.of(on_level.flat_map(member => members_under(sample, member, false))).keys()
+  }
+
+  rows_of(sample, with_items, levels, depths)
+}
+
+// A member is shown in full at its first row, or if it's in `depths`, its first at that depth.
+fn rows_of(sample: Sample, with_items: Bool, levels: Size, depths: Map<Member, Size>) -> List<Row> {
+  var rows = List<Row>()
+  add_rows(edit rows, sample, none, 0, with_items, levels, depths)
+  for at in 0..rows.size {
+    in_full = row_in_full(rows, rows[at].member, depths) else panic("it has a row at its depth")
+    if in_full != at { rows[at].shown_at = in_full }
+  }
+
+  rows
+}
+
+fn row_in_full(rows: [Row], member: Member, depths: Map<Member, Size>) -> Size? {
+  rows.find_where(row => row.member == member and row.depth == (depths.get(member) else row.depth))
+}
+
 fn add_rows(
   edit rows: List<Row>,
   sample: Sample,
-  members: [Member],
   parent: Size?,
   depth: Size,
-  with_items: Bool = true,
-  levels: LevelCount? = none,
+  with_items: Bool,
+  levels: Size,
+  depths: Map<Member, Size>,
 ) {
-  level = depth + 1
-  if levels is some(last) and level > last { return }
+  if depth + 1 > levels { return }
+
+  members = if parent is some(at) {
+    members_under(sample, rows[at].member, with_items)
+  } else {
+    top_members(sample, with_items)
+  }
 
   for member in members {
-    shown_at: Size? = rows.find_where(row => row.member == member)
-    rows.push(Row { member, amount: amount_of(sample, member), depth, parent, shown_at })
-    if shown_at is none {
-      under = members_under(sample, member, with_items)
-      add_rows(edit rows, sample, under, rows.size - 1, depth + 1, with_items, levels)
+    rows.push(Row { member, amount: amount_of(sample, member), depth, parent, shown_at: none })
+    if row_in_full(rows, member, depths) == rows.size - 1 {
+      add_rows(edit rows, sample, rows.size - 1, depth + 1, with_items, levels, depths)
     }
   }
 }
@@ -64,14 +101,14 @@ fn amount_of(sample: Sample, member: Member) -> Int {
   }
 }
 
-// The cells of a row's line of text. It finds the first appearance by name, and not by `shown_at`.
+// The cells of a row's line of text.
 fn cells_of(sample: Sample, rows: [Row], position: Size) -> List<Text> {
   row = rows[position]
   name = row.member.name()
   label = "  ".repeat(row.depth) + (if row.member is :item(_) { "- " } else { "" }) + name
   amount = row.amount.with_commas()
-  if rows[..position].first_where(earlier => earlier.member == row.member) is some(first) {
-    parent = first.parent else panic("only what has parents can appear twice")
+  if row.shown_at is some(in_full) {
+    parent = rows[in_full].parent else panic("only what has parents can appear twice")
     return [amount, "", "", "{label} (see under {rows[parent].member.name()})"]
   }
 
@@ -96,9 +133,7 @@ fn text_of(sample: Sample, rows: [Row]) -> Text {
 fn expect_model_agrees(sample: Sample) {
   totals = Rollup.new(sample.categories, sample.items)
   rows = totals.tree()
-  unfiled = sample.items.filter(item => item.categories.is_empty())
-  var expected = List<Row>()
-  add_rows(edit expected, sample, members_of(unfiled, model.top_level(sample)), none, 0)
+  expected = whole_tree_of(sample, true)
   expect rows == expected
   expect totals.tree_text() == text_of(sample, expected)
 
@@ -111,8 +146,7 @@ fn expect_model_agrees(sample: Sample) {
   expect outline.map(row => (row.member, row.depth))
     == rows.filter(row => row.member is :category(_)).map(row => (row.member, row.depth))
 
-  var expected_outline = List<Row>()
-  add_rows(edit expected_outline, sample, members_of([], model.top_level(sample)), none, 0, false)
+  expected_outline = whole_tree_of(sample, false)
   expect outline == expected_outline
   expect totals.tree_text(with_items: false) == text_of(sample, expected_outline)
 }
@@ -138,14 +172,18 @@ fn expect_levels_agree(sample: Sample, with_items: Bool) {
 
   for levels in 0..=level_count + 1 {
     rows = totals.tree(with_items, levels)
-    var expected = List<Row>()
-    add_rows(edit expected, sample, top_members(sample, with_items), none, 0, with_items, levels)
+    expected = levels_of(sample, with_items, levels)
     expect rows == expected
     expect totals.tree_text(with_items, levels) == text_of(sample, expected)
 
-    // Whatever the model says, the whole tree's rows on these levels are all there, in order.
-    on_these_levels = places_in(whole_tree).filter(place => place.depth < levels)
-    expect places_in(rows).filter(place => on_these_levels.has(place)) == on_these_levels
+    // Whatever the model says, the whole tree's rows on these levels are all there, and no lower.
+    places = places_in(rows)
+    for place in places_in(whole_tree).filter(each => each.depth < levels) {
+      expect places.any(
+        each => Place { ..each, depth: place.depth } == place and each.depth <= place.depth
+      )
+    }
+
     expect rows.all(row => row.depth < levels)
     if levels >= level_count { expect rows == whole_tree }
   }

@@ -1,4 +1,5 @@
 import rollup { Member, Rollup, Row }
+import sim
 import ./samples { category, chain, item }
 
 // Its tree has four levels, or three without the items.
@@ -138,17 +139,18 @@ test "what first appears below the last level is shown in full at its next place
     """
 }
 
-test "what first appears on the last level is still pointed to from higher up" {
+test "a shared branch moves to its highest row, but a shared item stays at its first" {
   expect mugs_on_sale().tree_text(levels: 4) == """
     total  exclusive  overlap
       230          0        0  store
       230          0        0    gifts
       230          0        0      cups
        30                            - saucer
-      200        200        0        mugs
+      200                            mugs (see under sale)
       230          0        0  sale
        30                        - saucer (see under cups)
-      200                        mugs (see under cups)
+      200        200        0    mugs
+      200                          - blue mug
       230        230      230  (everything)
 
     """
@@ -210,4 +212,20 @@ test "a row can point to a later one" {
     Row { member: :category("mugs"), amount: 0, depth: 1, parent: 3, shown_at: none },
     Row { member: :category("travel mugs"), amount: 0, depth: 2, parent: 4, shown_at: none },
   ]
+}
+
+// Returns the bytes that it takes to show three levels. The fourth has `hidden` items and as many
+// categories, and the fifth has as many again.
+fn bytes_to_show(hidden: Size) -> Int {
+  var categories = chain(3), items = List.filled_by(hidden, n => item("i{n}", 1, ["c2"]))
+  for n in 0..hidden {
+    categories.extend([category("a{n}", ["c2"]), category("b{n}", ["a{n}", "a0"])])
+  }
+
+  totals = Rollup.new(categories, items)
+  sim.bytes_allocated(() => { _ = totals.tree_text(levels: 3) })
+}
+
+test "levels that aren't shown take no memory" {
+  expect bytes_to_show(2000) <= 2 * bytes_to_show(1)
 }
