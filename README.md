@@ -199,9 +199,10 @@ These are proved for any categories and items that you give `Rollup.new`. `stet 
 
 **The rows of `tree`,** for every call that returns:
 - Without `levels`, each category has one row under each of its parents, or at the top level if it has none. So does each item, unless items are left out.
-- With `levels`, no row is below the last level. The top level is complete, unless you ask for 0. A category's first row has all its children under it, and any items that you asked for, unless that row is on the last level.
+- With `levels`, that holds for each filing that some path from the top reaches within them, and no row is below the last level.
 - There are no other rows, and each has the right depth and the right amount, whatever the number of levels.
-- If a category or an item has several rows, the later ones point to the first, and have nothing under them.
+- If a category or an item has several rows, just one shows it in full. The others point there, and have nothing under them.
+- That row is an item's first, and without `levels`, a category's first too. With `levels`, either you get a whole tree of that kind, or each category is expanded at the first of its highest rows.
 - A branch's rows stay together, so indenting each row by its depth puts it under its parent.
 
 **A listing** has just the items that its figure counts, each once with its name and amount, in the order they were given, and adds up to that figure. It's none just for an unknown category.
@@ -221,7 +222,7 @@ These are proved for any categories and items that you give `Rollup.new`. `stet 
 
 ## What's only tested
 - The order of the rows that share a parent.
-- That enough `levels` give the very same rows as leaving the option out.
+- That enough `levels` give the very same rows as leaving the option out, and that those which aren't shown cost almost nothing.
 - All text: `tree_text`, and that of a `Problem`, a `Refusal`, a `Repeat` and a `Part`.
 - That an overflow names a category with no other overflow below it.
 - That a narrowed hierarchy puts its rows, and repeats that tie, in the same order as one that's built from its items.

@@ -52,21 +52,43 @@ pub fn Rollup.tree(self, with_items: Bool = true, levels: LevelCount? = none) ->
     if row.member is :category(_) { points_to_highest(result, at) }
   }
 
-  var layout = @lay_out(with_items, levels, Map())
+  var lowest = Map<Size, Int>(), layout = @lay_out(with_items, levels, lowest)
   if levels is some(last) and @is_cut_short(layout, with_items, last) {
-    layout = @lay_out(with_items, levels, @highest_levels(last))
+    lowest = @highest_levels(last)
+    layout = @lay_out(with_items, levels, lowest)
   }
 
-  @rows_of(layout)
+  proof @each_is_expanded(layout, with_items, levels, lowest)
+  rows = @rows_of(layout)
+  proof @rows_are_true(rows, layout, with_items, levels, lowest)
+  proof @rows_are_complete(rows, layout, with_items, levels, lowest)
+  rows
 }
 
 // Walks down from the top, and expands each category at its first row that isn't below its level in
 // `lowest`. A category that has no level there is expanded at its first row.
 fn Rollup.lay_out(self, with_items: Bool, levels: LevelCount?, lowest: Map<Size, Int>) -> Layout {
+  claim never panics
+  claim @is_laid_out(result, with_items, levels, lowest)
+
   var placed = List<Placement>(), expanded_at = Map<Size, Size>(), waiting = List<Placement>()
   @add_waiting(edit waiting, top, 0, none, with_items, levels)
 
   while waiting.pop() is some(next) {
+    invariant are_expansions(expanded_at, placed, lowest)
+    invariant are_under_earlier(placed)
+    invariant every each: Placement {
+      placed.count_of(each) + waiting.count_of(each)
+        == Int(@is_due(placed, expanded_at, each, with_items, levels))
+    }
+
+    invariant every at, each in placed { stays_in_branch(placed, at, each) }
+    invariant every each in waiting { stays_in_branch(placed, placed.size, each) }
+    invariant every j in 0..waiting.size {
+      every i in 0..j { waiting[i].depth <= waiting[j].depth }
+    }
+
+    prove @is_due(placed, expanded_at, next, with_items, levels)
     position = placed.size
     placed.push(next)
     :category(category) = next.node else continue
@@ -82,6 +104,13 @@ fn Rollup.lay_out(self, with_items: Bool, levels: LevelCount?, lowest: Map<Size,
 
 // Whether a category is expanded on the last level, though it has something to show under it.
 fn Rollup.is_cut_short(self, layout: Layout, with_items: Bool, last: LevelCount) -> Bool {
+  proved require every category, at in layout.expanded_at {
+    category < @hierarchy.names.size and at < layout.placed.size
+  }
+
+  claim never panics
+  claim result == not @has_room(layout, with_items, last)
+
   layout.expanded_at.any((category, at) => {
     has_items = with_items and not @hierarchy.items[category].is_empty()
     layout.placed[at].depth + 1 >= last
@@ -91,15 +120,63 @@ fn Rollup.is_cut_short(self, layout: Layout, with_items: Bool, last: LevelCount)
 
 // Returns the highest level of each category that some path reaches by the `last`. The top's is 0.
 fn Rollup.highest_levels(self, last: LevelCount) -> Map<Size, Int> {
+  claim never panics
+  claim @are_highest_levels(result, last)
+
   var highest = Map<Size, Int>(), on_level: List<Size> = [top]
   highest[top] = 0
   for level in 0..last {
+    invariant @are_highest_levels(highest, level)
+    invariant every each: Size { on_level.has(each) == (highest.get(each) == level) }
+
+    spec before = highest
+    prove every parent in on_level { parent < @hierarchy.children.size }
     below = on_level.flat_map(parent => @hierarchy.children[parent])
+    prove every child in below {
+      child < @hierarchy.names.size
+        and any parent in @hierarchy.shape.parents[child] { before.get(parent) == level }
+    }
+
+    prove every parent in on_level {
+      every child in @hierarchy.children[parent] { below.has(child) }
+    }
+
     on_level.clear()
-    for child in below {
+    for done, child in below {
+      invariant every each: Size {
+        is_new = below[..done].has(each) and not before.has(each)
+        on_level.has(each) == is_new
+          and if is_new {
+            highest.get(each) == level + 1
+          } else {
+            highest.get(each) == before.get(each)
+          }
+      }
+
       if highest.has(child) { continue }
       highest[child] = level + 1
       on_level.push(child)
+    }
+
+    prove every each, at in before { highest.get(each) == at }
+    prove every each in below { highest.get(each) is some(at) and at <= level + 1 }
+    prove every each, at in highest {
+      before.get(each) == at or (below.has(each) and at == level + 1)
+    }
+
+    prove every category, at in highest {
+      category < @hierarchy.names.size and 0 <= at <= level + 1
+    }
+
+    prove every category, at in highest {
+      category == top
+        or any parent in @hierarchy.shape.parents[category] { highest.get(parent) == at - 1 }
+    }
+
+    prove every category, at in highest {
+      at == level + 1 or every child in @hierarchy.children[category] {
+        highest.get(child) is some(lower) and lower <= at + 1
+      }
     }
   }
 
@@ -107,8 +184,21 @@ fn Rollup.highest_levels(self, last: LevelCount) -> Map<Size, Int> {
 }
 
 fn Rollup.rows_of(self, layout: Layout) -> List<Row> {
+  proved require @has_each_expanded(layout)
+  claim never panics
+  claim @are_rows_of(result, layout) and result.size == layout.placed.size
+
   var rows = List<Row>(), first_rows = Map<Size, Size>()
   for position, placement in layout.placed {
+    invariant rows.size == position and @are_rows_of(rows, layout)
+    invariant every number, at in first_rows {
+      at < position and is_first(layout.placed, :item(number), at)
+    }
+
+    invariant every at in 0..position {
+      if layout.placed[at].node is :item(number) { first_rows.has(number) }
+    }
+
     in_full: Size = match placement.node {
       :category(number) => layout.expanded_at[number]
       :item(number) => first_rows.get_or_insert(number, position)

@@ -1,5 +1,6 @@
 // Why the display tree is right. Each placement that the rows so far call for is either placed or
-// waiting, once, so when none is waiting the tree is complete.
+// waiting, once, so when none is waiting the layout is complete. No filing is lost, since either
+// every category has room for what's under it, or each is expanded as high up as it can be.
 
 part of rollup
 
@@ -12,12 +13,12 @@ spec fn Rollup.is_filed(self, node: Node, category: Size, with_items: Bool) -> B
   }
 }
 
-// Whether a placement is on a level that's shown, and belongs at the top or under a category's
-// first row.
+// Whether a placement is on a level that's shown, and belongs at the top or under the row where a
+// category is expanded.
 spec fn Rollup.is_due(
   self,
   placed: [Placement],
-  first_rows: Map<Node, Size>,
+  expanded_at: Map<Size, Size>,
   placement: Placement,
   with_items: Bool,
   levels: LevelCount?,
@@ -26,20 +27,110 @@ spec fn Rollup.is_due(
   at = placement.parent
     else return placement.depth == 0 and @is_filed(placement.node, top, with_items)
   at < placed.size
-    and first_rows.get(placed[at].node) == at
-    and placement.depth == placed[at].depth + 1
     and placed[at].node is :category(category)
+    and expanded_at.get(category) == at
+    and placement.depth == placed[at].depth + 1
     and @is_filed(placement.node, category, with_items)
 }
 
-spec fn are_first_rows(first_rows: Map<Node, Size>, placed: [Placement]) -> Bool {
-  (every node, at in first_rows { at < placed.size and placed[at].node == node })
+spec fn is_high_enough(category: Size, depth: Size, lowest: Map<Size, Int>) -> Bool {
+  level = lowest.get(category) else return true
+  depth + 1 <= level
+}
+
+// Whether each category is expanded at its first placement that's high enough.
+spec fn are_expansions(
+  expanded_at: Map<Size, Size>,
+  placed: [Placement],
+  lowest: Map<Size, Int>,
+) -> Bool {
+  (every category, at in expanded_at {
+    at < placed.size
+      and placed[at].node == :category(category)
+      and is_high_enough(category, placed[at].depth, lowest)
+  })
     and every at, each in placed {
-      first_rows.get(each.node) is some(first)
-        and first <= at
-        and each.depth <= at
-        and (each.parent else -1) < at
+      if each.node is :category(category) and is_high_enough(category, each.depth, lowest) {
+        expanded_at.get(category) is some(first) and first <= at
+      }
     }
+}
+
+spec fn are_under_earlier(placed: [Placement]) -> Bool {
+  every at, each in placed { each.depth <= at and (each.parent else -1) < at }
+}
+
+// Whether no placement between this one's parent and `position` is shallower than it is.
+spec fn stays_in_branch(placed: [Placement], position: Int, placement: Placement) -> Bool {
+  at = placement.parent else return true
+  every between in at + 1..min(position, placed.size) { placed[between].depth >= placement.depth }
+}
+
+// Whether every placement that's due is there, once, and there are no others.
+spec fn Rollup.is_laid_out(
+  self,
+  layout: Layout,
+  with_items: Bool,
+  levels: LevelCount?,
+  lowest: Map<Size, Int>,
+) -> Bool {
+  placed = layout.placed
+  are_expansions(layout.expanded_at, placed, lowest)
+    and are_under_earlier(placed)
+    and (every at, each in placed { stays_in_branch(placed, at, each) })
+    and (every each in placed {
+      @is_due(placed, layout.expanded_at, each, with_items, levels)
+    })
+    and every each: Placement {
+      placed.count_of(each) == Int(@is_due(placed, layout.expanded_at, each, with_items, levels))
+    }
+}
+
+// Whether the next level is shown below each expanded category that has anything under it.
+spec fn Rollup.has_room(self, layout: Layout, with_items: Bool, levels: LevelCount?) -> Bool {
+  every category, at in layout.expanded_at {
+    category < @hierarchy.names.size
+      and at < layout.placed.size
+      and (is_shown(layout.placed[at].depth + 1, levels)
+        or (@hierarchy.children[category].is_empty()
+          and (not with_items or @hierarchy.items[category].is_empty())))
+  }
+}
+
+// Whether each category is one level below one of its parents, and no further below any other.
+spec fn Rollup.are_highest_levels(self, highest: Map<Size, Int>, last: Int) -> Bool {
+  shape = @hierarchy.shape
+  highest.get(top) == 0
+    and (every category, level in highest { category < shape.parents.size and 0 <= level <= last })
+    and (every category, level in highest {
+      category == top or any parent in shape.parents[category] { highest.get(parent) == level - 1 }
+    })
+    and every category, level in highest {
+      level == last or every child in @hierarchy.children[category] {
+        highest.get(child) is some(below) and below <= level + 1
+      }
+    }
+}
+
+// Whether the categories are expanded at their highest rows, or have room at their first.
+spec fn Rollup.is_well_chosen(
+  self,
+  layout: Layout,
+  with_items: Bool,
+  levels: LevelCount?,
+  lowest: Map<Size, Int>,
+) -> Bool {
+  if lowest.is_empty() { return @has_room(layout, with_items, levels) }
+  levels is some(last) and @are_highest_levels(lowest, last)
+}
+
+spec fn Rollup.has_each_expanded(self, layout: Layout) -> Bool {
+  every each in layout.placed {
+    match each.node {
+      :category(number) => top < number < @hierarchy.names.size and layout.expanded_at.has(number)
+      :item(number) => number < @hierarchy.item_names.size
+    }
+  }
 }
 
 spec fn Rollup.is_row_of(self, row: Row, placement: Placement) -> Bool {
@@ -54,118 +145,279 @@ spec fn Rollup.is_row_of(self, row: Row, placement: Placement) -> Bool {
   }
 }
 
-spec fn Rollup.are_rows_of(
-  self,
-  rows: [Row],
-  placed: [Placement],
-  first_rows: Map<Node, Size>,
-) -> Bool {
-  rows.size == placed.size and every at, row in rows {
-    @is_row_of(row, placed[at])
-      and first_rows.get(placed[at].node) == (row.shown_at else at)
-      and row.shown_at != at
-  }
+spec fn is_first(placed: [Placement], node: Node, at: Size) -> Bool {
+  at < placed.size
+    and placed[at].node == node
+    and every earlier in 0..at { placed[earlier].node != node }
 }
 
-// Whether every placement that's due has its row, once, and there are no others.
-spec fn Rollup.is_laid_out(
-  self,
-  rows: [Row],
-  placed: [Placement],
-  first_rows: Map<Node, Size>,
-  with_items: Bool,
-  levels: LevelCount?,
-) -> Bool {
-  @are_rows_of(rows, placed, first_rows)
-    and are_first_rows(first_rows, placed)
-    and every each: Placement {
-      placed.count_of(each) == Int(@is_due(placed, first_rows, each, with_items, levels))
+// Whether these are the rows of a layout's first placements.
+spec fn Rollup.are_rows_of(self, rows: [Row], layout: Layout) -> Bool {
+  rows.size <= layout.placed.size and every at, row in rows {
+    @is_row_of(row, layout.placed[at]) and row.shown_at != at and match layout.placed[at].node {
+      :category(number) => layout.expanded_at.get(number) == (row.shown_at else at)
+      :item(number) => is_first(layout.placed, :item(number), row.shown_at else at)
     }
+  }
 }
 
-proof fn Rollup.layout_is_right(
+// No placement is above its category's highest level, since its parent's isn't.
+proof fn Rollup.none_is_higher(
   self,
-  rows: [Row],
-  placed: [Placement],
-  first_rows: Map<Node, Size>,
+  layout: Layout,
   with_items: Bool,
-  levels: LevelCount?,
+  last: LevelCount,
+  highest: Map<Size, Int>,
+  at: Size,
 ) {
-  require @is_laid_out(rows, placed, first_rows, with_items, levels)
-  claim every at in 0..rows.size {
-    @is_true_row(rows, at, with_items) and points_to_first(rows, at)
+  decreases at
+  require @is_laid_out(layout, with_items, last, highest), @are_highest_levels(highest, last)
+  require at < layout.placed.size
+  claim if layout.placed[at].node is :category(category) {
+    highest.get(category) is some(level) and level <= layout.placed[at].depth + 1
   }
 
+  if layout.placed[at].parent is some(parent) {
+    @none_is_higher(layout, with_items, last, highest, parent)
+  }
+}
+
+// A category has a placement on its highest level, since one of its parents is expanded just above.
+proof fn Rollup.is_expanded_highest(
+  self,
+  layout: Layout,
+  with_items: Bool,
+  last: LevelCount,
+  highest: Map<Size, Int>,
+  category: Size,
+) {
+  decreases category
+  require @is_laid_out(layout, with_items, last, highest), @are_highest_levels(highest, last)
+  require highest.has(category)
+  claim category == top or layout.expanded_at.has(category)
+
+  if category == top { return }
+
+  prove every parent in @hierarchy.shape.parents[category] {
+    if highest.get(parent) == highest[category] - 1 { layout.expanded_at.has(category) }
+  } by {
+    @is_expanded_highest(layout, with_items, last, highest, parent)
+    @is_placed(layout, with_items, last, highest, :category(category), parent)
+  }
+}
+
+// How deep the rows under an expanded category are, or those at the top level.
+spec fn depth_under(layout: Layout, category: Size) -> Int {
+  if category == top { return 0 }
+  (layout.placed.get(layout.expanded_at.get(category) else 0)?.depth else 0) + 1
+}
+
+spec fn is_open(layout: Layout, category: Size, levels: LevelCount?) -> Bool {
+  (category == top or layout.expanded_at.has(category))
+    and is_shown(depth_under(layout, category), levels)
+}
+
+spec fn position_of(layout: Layout, category: Size) -> Size? {
+  if category == top { none } else { layout.expanded_at.get(category) }
+}
+
+// What's filed in an expanded category is placed under it, if that level is shown.
+proof fn Rollup.is_placed(
+  self,
+  layout: Layout,
+  with_items: Bool,
+  levels: LevelCount?,
+  lowest: Map<Size, Int>,
+  node: Node,
+  category: Size,
+) {
+  require @is_laid_out(layout, with_items, levels, lowest)
+  require is_open(layout, category, levels), @is_filed(node, category, with_items)
+  claim any each in layout.placed {
+    each.node == node
+      and each.depth == depth_under(layout, category)
+      and each.parent == position_of(layout, category)
+  }
+
+  if category == top {
+    prove layout.placed.count_of(Placement { node, depth: 0, parent: none }) == 1
+  } else {
+    at = layout.expanded_at[category]
+    prove layout.placed.count_of(Placement { node, depth: layout.placed[at].depth + 1, parent: at })
+      == 1
+  }
+}
+
+proof fn Rollup.each_is_expanded(
+  self,
+  layout: Layout,
+  with_items: Bool,
+  levels: LevelCount?,
+  lowest: Map<Size, Int>,
+) {
+  require @is_laid_out(layout, with_items, levels, lowest)
+  require @is_well_chosen(layout, with_items, levels, lowest)
+  claim @has_each_expanded(layout)
+
+  if not lowest.is_empty() and levels is some(last) {
+    prove every at, each in layout.placed {
+      if each.node is :category(category) { layout.expanded_at.has(category) }
+    } by {
+      @none_is_higher(layout, with_items, last, lowest, at)
+      if each.node is :category(number) {
+        @is_expanded_highest(layout, with_items, last, lowest, number)
+      }
+    }
+  }
+}
+
+proof fn Rollup.rows_are_true(
+  self,
+  rows: [Row],
+  layout: Layout,
+  with_items: Bool,
+  levels: LevelCount?,
+  lowest: Map<Size, Int>,
+) {
+  spec placed = layout.placed
+
+  require @is_laid_out(layout, with_items, levels, lowest), @has_each_expanded(layout)
+  require @are_rows_of(rows, layout), rows.size == placed.size
+
+  claim every at in 0..rows.size { @is_true_row(rows, at, with_items) }
+  claim every at in 0..rows.size { is_shown_once(rows, at) }
   claim every row in rows { is_shown(row.depth, levels) }
   claim rows.all_distinct(row => (row.member, row.parent))
+  claim every at, row in rows { is_inside_branch(rows[..at], row.depth, row.parent) }
+  claim every at, row in rows {
+    if lowest.is_empty() or row.member is :item(_) { points_to_first(rows, at) }
+  }
 
-  prove every each in placed { @is_due(placed, first_rows, each, with_items, levels) }
-  prove every each in placed { each.node != :category(top) }
+  prove every i, a in rows {
+    every j, b in rows { (a.member == b.member) == (placed[i].node == placed[j].node) }
+  }
 
   counted_once(placed)
-  if is_shown(0, levels) {
-    @place_is_filled(rows, placed, first_rows, with_items, levels, top, 0, none)
+}
+
+proof fn Rollup.rows_are_complete(
+  self,
+  rows: [Row],
+  layout: Layout,
+  with_items: Bool,
+  levels: LevelCount?,
+  lowest: Map<Size, Int>,
+) {
+  spec shape = @hierarchy.shape
+
+  require @is_laid_out(layout, with_items, levels, lowest)
+  require @is_well_chosen(layout, with_items, levels, lowest)
+  require @are_rows_of(rows, layout), rows.size == layout.placed.size
+
+  claim @has_every_filing(rows, with_items, levels)
+  claim if lowest.is_empty() and is_shown(0, levels) {
+    @has_every_filing(rows, with_items, none)
+  } else {
+    every at, row in rows {
+      if row.member is :category(_) { points_to_highest(rows, at) }
+    }
   }
 
-  prove every at, row in rows {
-    if row.shown_at is none
-        and is_shown(row.depth + 1, levels)
-        and @category_at(rows, at) is some(category) {
+  if not is_shown(0, levels) { return }
+
+  if lowest.is_empty() {
+    prove every category in 0..shape.parents.size {
       @has_rows_under(rows, category, with_items)
+    } by {
+      @room_reaches_all(layout, with_items, levels, lowest, category)
+      if is_open(layout, category, levels) {
+        @place_is_filled(rows, layout, with_items, levels, lowest, category)
+      }
     }
-  } by {
-    if row.shown_at is none
-        and is_shown(row.depth + 1, levels)
-        and placed[at].node is :category(number) {
-      @place_is_filled(rows, placed, first_rows, with_items, levels, number, row.depth + 1, at)
+  } else if levels is some(last) {
+    prove every category in 0..shape.parents.size {
+      if shape.is_reached_in(category, last - 1) { @has_rows_under(rows, category, with_items) }
+    } by {
+      @no_path_is_shorter(lowest, last, category, last - 1)
+      @is_expanded_highest(layout, with_items, last, lowest, category)
+      @place_is_filled(rows, layout, with_items, levels, lowest, category)
     }
-  }
 
-  if levels is not none { return }
-
-  prove every number, parents in @hierarchy.shape.parents {
-    every parent in parents { @has_row(rows, :category(@hierarchy.names[number]), parent) }
-  } by {
-    @link_has_row(rows, placed, first_rows, with_items, :category(number), parent)
-  }
-
-  prove every number, item in @hierarchy.shape.items {
-    every parent in item.categories {
-      not with_items or @has_row(rows, :item(@hierarchy.item_names[number]), parent)
+    prove every at, row in rows {
+      if row.member is :category(_) { points_to_highest(rows, at) }
+    } by {
+      @none_is_higher(layout, with_items, last, lowest, at)
     }
-  } by {
-    @link_has_row(rows, placed, first_rows, with_items, :item(number), parent)
   }
 }
 
-// If all that's filed in a category is due at one place, it all has rows there.
+proof fn Rollup.no_path_is_shorter(
+  self,
+  highest: Map<Size, Int>,
+  last: LevelCount,
+  category: Size,
+  links: Int,
+) {
+  decreases category
+  require @are_highest_levels(highest, last), links <= last
+  require @hierarchy.shape.is_reached_in(category, links)
+  claim highest.get(category) is some(level) and level <= links
+
+  if category == top { return }
+
+  prove every parent in @hierarchy.shape.parents[category] {
+    if @hierarchy.shape.is_reached_in(parent, links - 1) {
+      highest.get(category) is some(level) and level <= links
+    }
+  } by {
+    @no_path_is_shorter(highest, last, parent, links - 1)
+  }
+}
+
+// If there's room under each expanded category, then every one is expanded.
+proof fn Rollup.room_reaches_all(
+  self,
+  layout: Layout,
+  with_items: Bool,
+  levels: LevelCount?,
+  lowest: Map<Size, Int>,
+  category: Size,
+) {
+  decreases category
+  require @is_laid_out(layout, with_items, levels, lowest), lowest.is_empty()
+  require @has_room(layout, with_items, levels), is_shown(0, levels)
+  require category < @hierarchy.names.size
+  claim category == top or layout.expanded_at.has(category)
+
+  if category == top { return }
+
+  parent = @hierarchy.shape.parents[category][0]
+  @room_reaches_all(layout, with_items, levels, lowest, parent)
+  prove @hierarchy.children[parent].has(category)
+  @is_placed(layout, with_items, levels, lowest, :category(category), parent)
+}
+
+// So each of those placements has a row there.
 proof fn Rollup.place_is_filled(
   self,
   rows: [Row],
-  placed: [Placement],
-  first_rows: Map<Node, Size>,
+  layout: Layout,
   with_items: Bool,
   levels: LevelCount?,
+  lowest: Map<Size, Int>,
   category: Size,
-  depth: Size,
-  parent: Size?,
 ) {
-  require @is_laid_out(rows, placed, first_rows, with_items, levels)
-  require @category_at(rows, parent) == category
-  require every node: Node {
-    if @is_filed(node, category, with_items) {
-      @is_due(placed, first_rows, Placement { node, depth, parent }, with_items, levels)
-    }
-  }
-
+  require @is_laid_out(layout, with_items, levels, lowest), is_open(layout, category, levels)
+  require @are_rows_of(rows, layout), rows.size == layout.placed.size
   claim @has_rows_under(rows, category, with_items)
 
+  prove @category_at(rows, position_of(layout, category)) == category
   prove every number, parents in @hierarchy.shape.parents {
     if parents.has(category) {
       @has_row(rows, :category(@hierarchy.names[number]), category)
     }
   } by {
-    prove placed.count_of(Placement { node: :category(number), depth, parent }) == 1
+    @is_placed(layout, with_items, levels, lowest, :category(number), category)
   }
 
   prove every number, item in @hierarchy.shape.items {
@@ -173,39 +425,6 @@ proof fn Rollup.place_is_filled(
       @has_row(rows, :item(@hierarchy.item_names[number]), category)
     }
   } by {
-    prove placed.count_of(Placement { node: :item(number), depth, parent }) == 1
-  }
-}
-
-// The category has a first row, since its own link to a parent has a row.
-proof fn Rollup.link_has_row(
-  self,
-  rows: [Row],
-  placed: [Placement],
-  first_rows: Map<Node, Size>,
-  with_items: Bool,
-  node: Node,
-  category: Size,
-) {
-  decreases category
-  require @is_laid_out(rows, placed, first_rows, with_items, none)
-  require @is_filed(node, category, with_items)
-  claim any at, each in placed {
-    each.node == node and @category_at(rows, rows[at].parent) == category
-  }
-
-  if category == top {
-    prove placed.count_of(Placement { node, depth: 0, parent: none }) == 1
-  } else {
-    @link_has_row(
-      rows,
-      placed,
-      first_rows,
-      with_items,
-      :category(category),
-      @hierarchy.shape.parents[category][0],
-    )
-    first = first_rows[:category(category)]
-    prove placed.count_of(Placement { node, depth: placed[first].depth + 1, parent: first }) == 1
+    @is_placed(layout, with_items, levels, lowest, :item(number), category)
   }
 }
