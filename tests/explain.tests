@@ -1,7 +1,9 @@
-import rollup { Member, Repeat, Rollup }
+import rollup { Item, Member, Repeat, Rollup }
 import sim
 import ./model
-import ./samples { Sample, Sketch, category, chain, item, shop, small_world, wide_store }
+import ./samples {
+  Sample, Sketch, category, chain, item, shop, shop_with_sale, small_world, wide_store,
+}
 
 fn explanation(totals: Rollup, name: Str) -> List<Text> {
   repeats = totals.explain(name) else panic("the category exists")
@@ -162,4 +164,46 @@ fn bytes_to_explain(width: Size, cancels_out: Bool) -> Int {
 test "the memory for what an explanation leaves out grows no faster than the input" {
   cancels_out = each(false, true)
   expect bytes_to_explain(400, cancels_out) < 5 * bytes_to_explain(100, cancels_out)
+}
+
+// The sale is at the top level beside the store, and the mugs are under gifts and kitchen.
+fn store_with(items: List<Item>) -> Rollup { Rollup.new(shop_with_sale().categories, items) }
+
+test "putting mugs on sale doesn't change the store's explanation" {
+  blue = item("blue mug", 200, ["mugs"] + each(List<Text>(), ["sale"]))
+  red = item("red mug", 5, ["mugs"] + each(List<Text>(), ["sale"]))
+  expect explanation(store_with([blue, red]), "store")
+    == ["the category 'mugs' (205) is counted 2 times: through 'gifts', 'kitchen'"]
+}
+
+test "a sale still changes the exclusive total of the mugs, and the whole's explanation" {
+  totals = store_with([item("blue mug", 200, ["mugs", "sale"]), item("red mug", 5, ["mugs"])])
+  expect totals.figures("mugs")?.exclusive == 5
+  expect totals.explain_whole().map(repeat => "{repeat}")
+    == ["the item 'blue mug' (200) is counted 2 times: through 'sale', 'store'"]
+}
+
+test "an item that the store reaches without its shared branch has its own repeat" {
+  items = [item("blue mug", 200, ["mugs", "sale"]), item("red mug", 5, ["mugs", "gifts"])]
+  expect explanation(store_with(items), "store") == [
+    "the category 'mugs' (200) is counted 2 times: through 'gifts', 'kitchen'",
+    "the item 'red mug' (5) is counted 2 times: through 'gifts', 'kitchen'",
+  ]
+}
+
+test "a branch's items are listed singly if their sum doesn't fit in an Int" {
+  totals = store_with([
+    item("blue mug", 1 << 62, ["mugs", "sale"]),
+    item("red mug", 1 << 62, ["mugs", "sale"]),
+    item("refund", Int.min_value(), ["mugs", "gifts"]),
+    item("coupon", -1, ["store", "sale"]),
+  ])
+
+  through: List<Text> = ["gifts", "kitchen"]
+  expect totals.figures("store")?.overlap == 0
+  expect totals.explain("store") == [
+    Repeat { member: :item("refund"), amount: Int.min_value(), is_own: false, through },
+    Repeat { member: :item("blue mug"), amount: 1 << 62, is_own: false, through },
+    Repeat { member: :item("red mug"), amount: 1 << 62, is_own: false, through },
+  ]
 }
