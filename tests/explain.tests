@@ -138,6 +138,23 @@ test "the same holds for every hierarchy of five categories" {
 
 test "the same holds with very many parents" { expect_model_agrees(wide_store(40)) }
 
+fn expect_outside_is_ignored(sample: Sample) {
+  totals = sample.totals()
+  for each in sample.categories {
+    expect totals.explain(each.name)
+      == model.cut_down_to(sample, each.name).totals().explain(each.name)
+  }
+}
+
+test "nothing outside a category changes its explanation" (sketch: Sketch) {
+  var sample = sketch.sample()
+  expect_outside_is_ignored(sample)
+
+  // Not even the order of repeats that tie.
+  for edit each in sample.items { each.amount = each.amount.sign() }
+  expect_outside_is_ignored(sample)
+}
+
 test "empty shared categories take little memory to explain" {
   var categories = chain(500)
   for edit each in categories[1..] { each.parents.push("c0") }

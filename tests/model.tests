@@ -1,6 +1,6 @@
 // A slow, plain version of the rules, which works on names and calls nothing of the package's.
 // Its sums are wider than an amount, so it knows the figures that the package has to refuse.
-import rollup { Comparison, Item, ListedItem, Part }
+import rollup { Category, Comparison, Item, ListedItem, Part }
 import ./samples { Sample }
 
 // Returns the categories that can be reached by going down from `starts`, but not into `avoided`.
@@ -127,4 +127,17 @@ pub fn narrowed(sample: Sample, any_of: [Text], all_of: [Text], without: [Text])
   unwanted = without.flat_map(name => items_under(sample, name))
   items.retain(item => not unwanted.has(item))
   Sample { categories: sample.categories, items }
+}
+
+// Returns what's left if every category outside this one is gone, with the links and filings to
+// them.
+pub fn cut_down_to(sample: Sample, name: Str) -> Sample {
+  kept = reached(sample, [name])
+  Sample {
+    categories: sample.categories
+      .filter(each => kept.has(each.name))
+      .map(each => Category { ..each, parents: each.parents.filter(parent => kept.has(parent)) }),
+    items: items_under(sample, name)
+      .map(item => Item { ..item, categories: item.categories.filter(each => kept.has(each)) }),
+  }
 }
