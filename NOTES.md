@@ -9,6 +9,7 @@ None.
 2. A category's own items plus its children's totals, less its overlap, equal its total.
 3. An exclusive total has just the items that can't be reached without going through the category.
 4. The explanation of an overlap names what was repeated and where, and adds up to that overlap.
+   Nothing outside the category changes it.
 5. A loop of categories is refused and named, and a hierarchy without one is never refused as a loop.
 6. With any number of levels, the display tree has one row for each filing that some path from the
    top reaches within them, and no other. It expands each shared branch that's shown once, and
@@ -39,8 +40,8 @@ None.
 - An item that's in no category counts only toward the whole, and is shown at the top level.
 - If the input has several problems, one is reported. A loop that's named may not be the shortest.
 - More than 2^30 categories, or links between them, are refused, since `graph` holds no more.
-- An explanation lists a shared category with its exclusive total. What's under it and also filed
-  elsewhere has its own entry. A repeat whose amount is 0 is left out.
+- A repeat whose amount is 0 is left out.
+- When a shared category's items are listed singly, that covers those of the categories below it too.
 - In the display tree, a category's items come before its children, each in the order they were given.
 - A row that points elsewhere still shows its amount, so that the children can be added up by eye.
 - A negative number of levels is the caller's mistake, and doesn't compile or else panics.

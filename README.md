@@ -138,6 +138,8 @@ That program is demo/questions.stet. To run it here: `stet build demo/questions.
 | `children` | The sum of its children's totals. |
 | `overlap` | What those two count too often, so `own + children - overlap == total`. |
 
+An explanation depends only on what's under its category. A repeated category's amount is the items for which every path from the explained category goes through it, so it can differ from both of its figures in the tree. Its other items have their own repeats, or are in another category's. If that amount doesn't fit in an Int, its items are listed singly.
+
 A loop is named, as in `the categories form a loop: 'gifts' is under 'sale' is under 'gifts'`.
 
 | In a `Comparison` | What it is |
@@ -193,8 +195,8 @@ These are proved for any categories and items that you give `Rollup.new`. `stet 
 **An explanation,** for every call that returns:
 - Its repeats' excesses add up to the overlap. An excess is a repeat's amount, for each time that it's counted after the first.
 - Each repeat is a real item or category. It's counted at least twice, and `is_own` and `through` say just where.
-- A repeat has its item's amount, or its category's exclusive total. So a category's amount here can differ from its total in the tree.
-- There's one repeat for each item or category whose amount isn't 0, that's counted more than once, and that doesn't belong to one lower category alone. There are no others.
+- A repeat has its item's amount, or the sum of the items for which every path from the explained category goes through its category. In the whole's explanation, that's the exclusive total.
+- There's one repeat for each item or category whose amount isn't 0, that's counted more than once, and whose paths from the explained category don't all go through one category between them. If a category's amount doesn't fit in an Int, its items take its place. There are no others.
 - The largest excesses come first, whatever their sign, and the names in `through` are sorted.
 
 **The rows of `tree`,** for every call that returns:
@@ -222,6 +224,7 @@ These are proved for any categories and items that you give `Rollup.new`. `stet 
 
 ## What's only tested
 - The order of the rows that share a parent.
+- That an explanation is the very same, ties included, with every category outside it gone.
 - That enough `levels` give the very same rows as leaving the option out, and that those which aren't shown cost almost nothing.
 - All text: `tree_text`, and that of a `Problem`, a `Refusal`, a `Repeat` and a `Part`.
 - That an overflow names a category with no other overflow below it.

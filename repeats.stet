@@ -5,8 +5,9 @@ part of rollup
 // Something that's counted more than once in a category's own items and its children's totals.
 pub data Repeat {
   member: Member,
-  // For a category, this is its exclusive total. What's under it and also filed elsewhere may be
-  // repeated a different number of times, so that has its own entry.
+  // For a category, this is the items for which every path from the explained category goes through
+  // it. Its other items may be repeated a different number of times, so they have their own
+  // entries. If that sum doesn't fit in an Int, each of its items has an entry instead.
   amount: Int,
   // Whether it's an item that's filed directly under the category that's being explained.
   is_own: Bool,
@@ -42,9 +43,9 @@ Repeat is Shown {
 }
 
 // Says why a category's own items and its children don't add up to its total. The repeats' excesses
-// add up to its overlap, and the largest come first, whatever their sign. It returns none if
-// there's no such category. A call can take about as long as `Rollup.new` did, or longer if its
-// answer is very large.
+// add up to its overlap, and the largest come first, whatever their sign. Nothing outside the
+// category changes them. It returns none if there's no such category. A call can take about as long
+// as `Rollup.new` did, or longer if its answer is very large.
 pub fn Rollup.explain(self, category: Str) -> List<Repeat>? {
   claim never panics except [Rollup.categories_within]
   claim (result is not none) == (@figures(category) is not none)
@@ -67,6 +68,9 @@ pub fn Rollup.explain_whole(self) -> List<Repeat> {
   claim every repeat in result { @is_true(repeat, top) and repeat.matters() }
   claim @has_each_repeat_once(result, top)
   claim are_in_order(result)
+  claim every repeat in result {
+    if repeat.member is :category(name) { @figures(name)?.exclusive == repeat.amount }
+  }
 
   @repeats_in(top)
 }
@@ -79,9 +83,14 @@ fn Rollup.repeats_in(self, category: Size) -> List<Repeat> {
   claim are_in_order(result)
 
   within = @categories_within(category)
-  var repeats = @shared_branches(within, category)
-  repeats.append(@shared_items(within, category))
-  proof overlap.overlap_is_excesses(@hierarchy.shape, category)
+  by_gate = items_by_gate(@hierarchy, within, category)
+  var repeats = List<Repeat>()
+  for gate in within {
+    if gate == category or @hierarchy.shape.parents[gate].size == 1 { continue }
+    repeats.append(@branch_repeats(gate, by_gate.get(gate) else [], category))
+  }
+
+  repeats.append(@item_repeats(by_gate.get(category) else [], category))
   repeats.sort_with(is_larger)
   prove repeats.sorted(is_larger)
   prove every repeat in repeats { repeat.matters() }
@@ -108,99 +117,35 @@ fn Rollup.categories_within(self, category: Size) -> List<Size> {
   within
 }
 
-// Returns the repeats among these categories. Only one with several parents can be a repeat.
-fn Rollup.shared_branches(self, within: [Size], category: Size) -> List<Repeat> {
-  proved require are_all_within(@hierarchy.shape, within, category)
-  claim result.sum(repeat => repeat.exact_excess())
-    == range_list(0, @hierarchy.shape.parents.size)
-      .sum(branch => branch_excess(@hierarchy.shape, branch, category))
-  claim every repeat in result { @is_true(repeat, category) and repeat.matters() }
-  claim every member: Member {
-    entries_for(result, member) == Int(member is :category(_) and @is_repeated(member, category))
-  }
-
+// Returns a repeat for a branch that's the gate of these items, or if their sum is too large, for
+// each of them. They're all counted through the same children as the branch.
+fn Rollup.branch_repeats(self, branch: Size, items: [Size], category: Size) -> List<Repeat> {
   shape = @hierarchy.shape
-  var repeats = List<Repeat>()
-  for done, below in within {
-    invariant repeats.sum(repeat => repeat.exact_excess())
-      == within[..done].sum(branch => branch_excess(shape, branch, category))
-    invariant every member: Member {
-      entries_for(repeats, member) == Int(
-        member is :category(name)
-          and @is_repeated(member, category)
-          and within[..done].has(@hierarchy.numbers[name])
-      )
-    }
+  sum = amount_of(shape, items)
+  if sum == 0 { return [] }
 
-    if below == category or shape.parents[below].size == 1 {
-      proof plain_branch_adds_nothing(shape, below, category)
-      continue
-    }
+  parents = shape.parents[branch]
+  var children = children_on_paths(shape, parents, category)
+  if parents.has(category) { children.push(branch) }
+  if children.size < 2 { return [] }
 
-    if @branch_repeat(below, category) is some(repeat) { repeats.push(repeat) }
+  through = @sorted_names(children)
+  if Int.of(sum) is some(amount) {
+    return [Repeat { member: :category(@hierarchy.names[branch]), amount, is_own: false, through }]
   }
 
-  proof only_branches_within_add(shape, within, category)
-  repeats
-}
-
-fn Rollup.branch_repeat(self, branch: Size, category: Size) -> Repeat? {
-  proved require category < branch < @hierarchy.names.size
-  claim excess_of(result) == branch_excess(@hierarchy.shape, branch, category)
-  claim if result is some(repeat) { @is_true(repeat, category) and repeat.matters() }
-  claim if result is some(repeat) { repeat.member == :category(@hierarchy.names[branch]) }
-
-  amount = @by_number[branch].exclusive
-  if amount == 0 { return none }
-
-  parents = @hierarchy.shape.parents[branch]
-  var through = children_on_paths(@hierarchy.shape, parents, category)
-  if parents.has(category) { through.push(branch) }
-  if through.size < 2 { return none }
-
-  Repeat {
-    member: :category(@hierarchy.names[branch]),
-    amount,
+  items.filter(number => shape.items[number].amount != 0).map(number => Repeat {
+    member: :item(@hierarchy.item_names[number]),
+    amount: shape.items[number].amount,
     is_own: false,
-    through: @sorted_names(through),
-  }
+    through,
+  })
 }
 
-// Returns the repeats among these categories' items. Only one that's in several can be a repeat.
-fn Rollup.shared_items(self, within: [Size], category: Size) -> List<Repeat> {
-  proved require are_all_within(@hierarchy.shape, within, category)
-  claim result.sum(repeat => repeat.exact_excess())
-    == @hierarchy.shape.items.sum(item => item_excess(@hierarchy.shape, item, category))
-  claim every repeat in result { @is_true(repeat, category) and repeat.matters() }
-  claim every member: Member {
-    entries_for(result, member) == Int(member is :item(_) and @is_repeated(member, category))
-  }
-
-  shape = @hierarchy.shape
-  var shared = Set<Size>()
-  for done, below in within {
-    invariant every number in shared { number < shape.items.size }
-    invariant every each in within[..done] {
-      every number in @hierarchy.items[each] {
-        shape.items[number].categories.size <= 1 or shared.has(number)
-      }
-    }
-
-    shared.extend(@hierarchy.items[below].filter(item => shape.items[item].categories.size > 1))
-  }
-
-  numbers = shared.keys()
-  proof only_shared_items_add(@hierarchy, within, numbers, category)
+// Returns the repeats among these items, which are behind no lower category.
+fn Rollup.item_repeats(self, items: [Size], category: Size) -> List<Repeat> {
   var repeats = List<Repeat>()
-  for done, number in numbers {
-    invariant repeats.sum(repeat => repeat.exact_excess())
-      == numbers[..done].sum(each => excess_at(shape, each, category))
-    invariant every member: Member {
-      entries_for(repeats, member) == Int(any each in numbers[..done] {
-        member == :item(@hierarchy.item_names[each]) and excess_at(shape, each, category) != 0
-      })
-    }
-
+  for number in items {
     if @item_repeat(number, category) is some(repeat) { repeats.push(repeat) }
   }
 
@@ -208,13 +153,8 @@ fn Rollup.shared_items(self, within: [Size], category: Size) -> List<Repeat> {
 }
 
 fn Rollup.item_repeat(self, number: Size, category: Size) -> Repeat? {
-  proved require number < @hierarchy.item_names.size
-  claim excess_of(result) == excess_at(@hierarchy.shape, number, category)
-  claim if result is some(repeat) { @is_true(repeat, category) and repeat.matters() }
-  claim if result is some(repeat) { repeat.member == :item(@hierarchy.item_names[number]) }
-
   item = @hierarchy.shape.items[number]
-  if item.amount == 0 { return none }
+  if item.amount == 0 or item.categories.size == 1 { return none }
 
   is_own = item.categories.has(category)
   through = children_on_paths(@hierarchy.shape, item.categories, category)
@@ -302,17 +242,33 @@ spec fn entries_for(repeats: [Repeat], member: Member) -> Int {
   repeats.count(repeat => repeat.member == member)
 }
 
-// Whether a member has an amount, is counted more than once, and doesn't belong to one lower
-// category alone.
 spec fn Rollup.is_repeated(self, member: Member, category: Size) -> Bool {
   shape = @hierarchy.shape
   match member {
     :category(name) =>
-      @hierarchy.numbers.get(name) is some(number) and branch_excess(shape, number, category) != 0
-    :item(name) => any number, each in @hierarchy.item_names {
-      each == name and excess_at(shape, number, category) != 0
+      @hierarchy.numbers.get(name) is some(number) and is_repeated_branch(shape, number, category)
+    :item(name) => any number, item in shape.items {
+      @hierarchy.item_names[number] == name and is_repeated_item(shape, item, category)
     }
   }
+}
+
+// Whether a branch is counted more than once, is behind no other, and has an amount that fits.
+spec fn is_repeated_branch(shape: Shape, branch: Size, category: Size) -> Bool {
+  parents = shape.parents.get(branch) else return false
+  amount = amount_behind(shape, branch, category)
+  shape.times_counted(parents, category) > 1
+    and gate_of(shape, parents, category) == category
+    and amount != 0
+    and fits(amount)
+}
+
+// Whether an item is counted more than once, has an amount, and has no branch to stand for it.
+spec fn is_repeated_item(shape: Shape, item: FiledItem, category: Size) -> Bool {
+  gate = gate_of(shape, item.categories, category)
+  shape.times_counted(item.categories, category) > 1
+    and item.amount != 0
+    and (gate == category or not fits(amount_behind(shape, gate, category)))
 }
 
 // Whether a repeat has the name and amount of a real category or item, and says just where that's
@@ -321,7 +277,7 @@ spec fn Rollup.is_true(self, repeat: Repeat, category: Size) -> Bool {
   shape = @hierarchy.shape
   match repeat.member {
     :category(name) => @hierarchy.numbers.get(name) is some(number)
-      and repeat.amount == shape.exclusive_of(shape.items, number)
+      and repeat.amount == amount_behind(shape, number, category)
       and not repeat.is_own
       and @are_children_over(repeat.through, [number], category)
     :item(name) => any number, item in shape.items {

@@ -13,6 +13,7 @@ import ./core/combinations {
   Group, are_groups, first_item, groups_of, is_group, positions_over, under_all,
 }
 import ./core/figures { are_right, figures_of, fits, is_right }
+import ./core/gates { amount_behind, gate_of, items_by_gate }
 import ./core/given {
   are_figures_of, has_category, has_flaw, has_good_names, is_loop, is_too_large, items_that_meet,
   meets,
@@ -21,12 +22,9 @@ import ./core/hierarchy { Hierarchy }
 import ./core/proofs/counted { counted_items_add_up }
 import ./core/proofs/lists { counted_once, sum_over_range }
 import ./core/proofs/named { has_same_sums }
-import ./core/proofs/overlap { branch_excess, item_excess, meets_below, overlap_of }
-import ./core/proofs/search {
-  are_all_within, excess_at, only_branches_within_add, only_shared_items_add,
-  plain_branch_adds_nothing, search_is_exact,
-}
-import ./core/shape { Shape, are_distinct, top }
+import ./core/proofs/overlap { meets_below, overlap_of }
+import ./core/proofs/search { are_all_within, search_is_exact }
+import ./core/shape { FiledItem, Shape, are_distinct, top }
 import ./core/sums
 import ./core/under {
   amount_at, amount_of, amount_where, are_categories, counts_toward, is_item_under, is_only_under,

@@ -1,9 +1,10 @@
 // Runs every call on a large catalog, and checks sums that are known from how it's built.
-import rollup { Category, Item, Rollup, Row }
+import rollup { Category, Item, Repeat, Rollup, Row }
 
 const category_count = 100_000
 const item_count = 1_000_000
 const chosen_count = 1000
+const brand_count = 50
 
 // Each category has up to eight children, and every tenth has a second parent.
 fn category(n: Int) -> Category {
@@ -73,6 +74,14 @@ fn check_levels(totals: Rollup, whole_tree: [Row]) {
   }
 }
 
+// A brand for each item, in a separate tree, leaves the root's explanation as it was.
+fn check_brands(take categories: List<Category>, take items: List<Item>, repeats: [Repeat]) {
+  categories.extend(List.filled_by(brand_count, n => Category { name: "b{n}" }))
+  for n, edit each in items { each.categories.push("b{n % brand_count}") }
+
+  check(Rollup.new(categories, items).explain("c0") == repeats, "the explanation with brands")
+}
+
 fn main() {
   categories = List.filled_by(category_count, n => category(n))
   items = List.filled_by(item_count, n => item(n))
@@ -91,4 +100,5 @@ fn main() {
   check_levels(totals, rows)
   check_listing(totals)
   check_choosing(totals)
+  check_brands(categories, items, repeats)
 }

@@ -71,7 +71,8 @@ fn expect_true(sample: Sample, repeat: Repeat, children: [Text]) {
 }
 
 // The model: what's counted more than once under `name`, or the whole if that's none. It leaves out
-// what has no amount, and what belongs to one lower category alone.
+// what has no amount, and what belongs to one lower category alone, unless that has too much for an
+// Int. The sample must have nothing outside `name`.
 fn repeated_members(sample: Sample, name: Str?, children: [Text]) -> Set<Member> {
   branches = children.map(child => model.reached(sample, [child]))
   open_without_each = model.reached(sample, children).map(each => model.open_without(sample, each))
@@ -80,7 +81,12 @@ fn repeated_members(sample: Sample, name: Str?, children: [Text]) -> Set<Member>
     if branches.count(branch => branch.has(each.name)) > 1
         and model.exclusive(sample, each.name) != 0
         and open_without_each.all(open => each.parents.any(parent => open.has(parent))) {
-      members.add(:category(each.name))
+      if Int.of(model.exclusive(sample, each.name)) is not none {
+        members.add(:category(each.name))
+      } else {
+        singles = model.items_only_under(sample, [each.name]).filter(single => single.amount != 0)
+        members.extend(singles.map(single => Member.item(single.name)))
+      }
     }
   }
 
@@ -100,9 +106,9 @@ fn repeated_members(sample: Sample, name: Str?, children: [Text]) -> Set<Member>
 fn expect_explains(sample: Sample, name: Str?, repeats: [Repeat], children: [Text], overlap: i128) {
   for repeat in repeats { expect_true(sample, repeat, children) }
   expect Set.of(repeats.map(repeat => repeat.member)) == repeated_members(sample, name, children)
-  expect repeats.sum(repeat => Int(repeat.excess())) == overlap
+  expect repeats.sum(repeat => repeat.excess()) == overlap
   expect Set<Member>.of(repeats.map(repeat => repeat.member)).size == repeats.size
-  expect repeats.map(repeat => -Int(repeat.excess()).abs()).is_sorted()
+  expect repeats.map(repeat => -repeat.excess().abs()).is_sorted()
 }
 
 fn expect_model_agrees(sample: Sample) {
@@ -110,7 +116,8 @@ fn expect_model_agrees(sample: Sample) {
   for each in sample.categories {
     repeats = totals.explain(each.name) else panic("every category has an explanation")
     children = model.children_of(sample, each.name)
-    expect_explains(sample, each.name, repeats, children, model.overlap(sample, each.name))
+    inside = model.cut_down_to(sample, each.name)
+    expect_explains(inside, each.name, repeats, children, model.overlap(sample, each.name))
     for repeat in repeats {
       :item(name) = repeat.member else continue
       expect repeat.is_own
@@ -223,4 +230,34 @@ test "a branch's items are listed singly if their sum doesn't fit in an Int" {
     Repeat { member: :item("blue mug"), amount: 1 << 62, is_own: false, through },
     Repeat { member: :item("red mug"), amount: 1 << 62, is_own: false, through },
   ]
+}
+
+test "huge amounts are explained as the model says, whether a branch's sum fits or not" {
+  categories = shop_with_sale().categories + [category("travel mugs", ["mugs"])]
+  places: List<List<Text>> = [
+    ["mugs"],
+    ["mugs", "sale"],
+    ["travel mugs", "sale"],
+    ["mugs", "gifts"],
+    ["travel mugs", "kitchen", "sale"],
+    ["store", "sale"],
+  ]
+
+  items = places.map(place => item(place.join(" "), each(-1, 0, 1) * Int.max_value(), place))
+  _ = Rollup.new(categories, items) catch :overflow(_) { return }
+  expect_model_agrees(Sample { categories, items })
+}
+
+test "items that are listed singly keep their order, whichever of them are also filed outside" {
+  most = Int.max_value()
+  totals = store_with([
+    item("blue mug", most, ["mugs", "sale"]),
+    item("red mug", most, ["mugs"] + each(List<Text>(), ["sale"])),
+    item("free mug", 0, ["mugs"]),
+    item("refund", -most, ["mugs", "gifts", "sale"]),
+    item("return", -most, ["mugs", "kitchen", "sale"]),
+  ])
+
+  expect totals.explain("store")?.map(repeat => copy repeat.member.name())
+    == ["blue mug", "red mug", "refund", "return"]
 }
