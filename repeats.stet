@@ -72,6 +72,12 @@ pub fn Rollup.explain_whole(self) -> List<Repeat> {
     if repeat.member is :category(name) { @figures(name)?.exclusive == repeat.amount }
   }
 
+  prove every gate in 1..@hierarchy.names.size {
+    amount_behind(@hierarchy.shape, gate, top) == @by_number[gate].exclusive
+  } by {
+    behind.whole_has_exclusive_amounts(@hierarchy.shape, gate)
+  }
+
   @repeats_in(top)
 }
 
@@ -84,13 +90,9 @@ fn Rollup.repeats_in(self, category: Size) -> List<Repeat> {
 
   within = @categories_within(category)
   by_gate = items_by_gate(@hierarchy, within, category)
-  var repeats = List<Repeat>()
-  for gate in within {
-    if gate == category or @hierarchy.shape.parents[gate].size == 1 { continue }
-    repeats.append(@branch_repeats(gate, by_gate.get(gate) else [], category))
-  }
-
+  var repeats = @branches_within(within, by_gate, category)
   repeats.append(@item_repeats(by_gate.get(category) else [], category))
+  proof @gates_cover_all(within, category)
   repeats.sort_with(is_larger)
   prove repeats.sorted(is_larger)
   prove every repeat in repeats { repeat.matters() }
@@ -117,44 +119,124 @@ fn Rollup.categories_within(self, category: Size) -> List<Size> {
   within
 }
 
+// Returns the repeats for the branches below `category`. Only one with several parents can have
+// any.
+fn Rollup.branches_within(
+  self,
+  within: [Size],
+  by_gate: Map<Size, List<Size>>,
+  category: Size,
+) -> List<Repeat> {
+  proved require are_all_within(@hierarchy.shape, within, category)
+  proved require every gate: Size {
+    are_items_of(@hierarchy.shape, by_gate.get(gate) else [], gate, category)
+  }
+
+  claim @are_repeats_below(result, within, category)
+
+  shape = @hierarchy.shape
+  var repeats = List<Repeat>()
+  for done, gate in within {
+    invariant @are_repeats_below(repeats, within[..done], category)
+
+    if gate == category { continue }
+    if shape.parents[gate].size == 1 {
+      proof overlap.plain_branch_adds_nothing(shape, gate, category)
+      continue
+    }
+
+    repeats.append(@branch_repeats(gate, by_gate.get(gate) else [], category))
+  }
+
+  repeats
+}
+
 // Returns a repeat for a branch that's the gate of these items, or if their sum is too large, for
 // each of them. They're all counted through the same children as the branch.
 fn Rollup.branch_repeats(self, branch: Size, items: [Size], category: Size) -> List<Repeat> {
+  proved require category < branch < @hierarchy.names.size
+    and @hierarchy.shape.parents[branch].size > 1
+  proved require are_items_of(@hierarchy.shape, items, branch, category)
+  claim @are_repeats_at(result, branch, category)
+
   shape = @hierarchy.shape
+  proof overlap.items_follow_branch(shape, branch, category)
+  proof overlap.branch_has_its_items(shape, items, branch, category)
   sum = amount_of(shape, items)
   if sum == 0 { return [] }
 
   parents = shape.parents[branch]
   var children = children_on_paths(shape, parents, category)
   if parents.has(category) { children.push(branch) }
+  prove children.size == shape.times_counted(parents, category)
   if children.size < 2 { return [] }
 
   through = @sorted_names(children)
-  if Int.of(sum) is some(amount) {
-    return [Repeat { member: :category(@hierarchy.names[branch]), amount, is_own: false, through }]
+  prove @are_children_over(through, [branch], category)
+  amount = Int.of(sum) else return @listed_singly(branch, items, through, category)
+  [Repeat { member: :category(@hierarchy.names[branch]), amount, is_own: false, through }]
+}
+
+fn Rollup.listed_singly(
+  self,
+  branch: Size,
+  items: [Size],
+  through: List<Text>,
+  category: Size,
+) -> List<Repeat> {
+  proved require category < branch < @hierarchy.names.size
+  proved require are_items_of(@hierarchy.shape, items, branch, category)
+  proved require not fits(amount_behind(@hierarchy.shape, branch, category))
+  proved require @are_children_over(through, [branch], category)
+  proved require 2
+    <= through.size
+    == @hierarchy.shape.times_counted(@hierarchy.shape.parents[branch], category)
+  claim @are_repeats_at(result, branch, category)
+
+  shape = @hierarchy.shape
+  var repeats = List<Repeat>()
+  for done, number in items {
+    invariant @are_repeats_for(repeats, items[..done], category)
+
+    item = shape.items[number]
+    proof behind.is_counted_alike(shape, item.categories, branch, category)
+    if item.amount == 0 { continue }
+
+    member = Member.item(@hierarchy.item_names[number])
+    repeats.push(Repeat { member, amount: item.amount, is_own: false, through })
   }
 
-  items.filter(number => shape.items[number].amount != 0).map(number => Repeat {
-    member: :item(@hierarchy.item_names[number]),
-    amount: shape.items[number].amount,
-    is_own: false,
-    through,
-  })
+  proof @items_settle_gate(repeats, items, branch, category)
+  repeats
 }
 
 // Returns the repeats among these items, which are behind no lower category.
 fn Rollup.item_repeats(self, items: [Size], category: Size) -> List<Repeat> {
+  proved require category < @hierarchy.names.size
+  proved require are_items_of(@hierarchy.shape, items, category, category)
+  claim @are_repeats_at(result, category, category)
+
   var repeats = List<Repeat>()
-  for number in items {
+  for done, number in items {
+    invariant @are_repeats_for(repeats, items[..done], category)
+
     if @item_repeat(number, category) is some(repeat) { repeats.push(repeat) }
   }
 
+  proof @items_settle_gate(repeats, items, category, category)
   repeats
 }
 
 fn Rollup.item_repeat(self, number: Size, category: Size) -> Repeat? {
+  proved require may_repeat_at(@hierarchy.shape, number, category, category)
+  claim excess_of(result) == item_excess(@hierarchy.shape, number, category)
+  claim (result is not none)
+    == is_repeated_item(@hierarchy.shape, @hierarchy.shape.items[number], category)
+  claim if result is some(repeat) { @is_true(repeat, category) and repeat.matters() }
+  claim if result is some(repeat) { repeat.member == :item(@hierarchy.item_names[number]) }
+
   item = @hierarchy.shape.items[number]
-  if item.amount == 0 or item.categories.size == 1 { return none }
+  if item.amount == 0 { return none }
 
   is_own = item.categories.has(category)
   through = children_on_paths(@hierarchy.shape, item.categories, category)
@@ -168,31 +250,26 @@ fn Rollup.item_repeat(self, number: Size, category: Size) -> Repeat? {
   }
 }
 
-// Returns the children of `category` that the paths from `starts` go through before they meet. If
-// they meet below it there are none, and any repeat belongs to the branch where they met.
+// Returns the children of `category` that the paths from `starts` go through. They mustn't be
+// behind a lower category, since the climb would stop there.
 fn children_on_paths(shape: Shape, starts: [Size], category: Size) -> List<Size> {
+  proved require are_some_before(starts, shape.parents.size)
+  proved require shape.is_under(starts, category) and gate_of(shape, starts, category) == category
   claim are_distinct(result) and every child in result { shape.is_child(child, category) }
-  claim if meets_below(shape, starts, category) {
-    result.is_empty() and not starts.has(category)
-  } else {
-    Int(starts.has(category)) + result.size == shape.times_counted(starts, category)
-      and every child in 0..shape.parents.size {
-        result.has(child) == (shape.is_child(child, category) and shape.is_under(starts, child))
-      }
+  claim Int(starts.has(category)) + result.size == shape.times_counted(starts, category)
+  claim every child in 0..shape.parents.size {
+    result.has(child) == (shape.is_child(child, category) and shape.is_under(starts, child))
   }
 
   paths = climb(shape, starts)
+  proof behind.paths_meet_above(shape, starts, paths.meeting, category)
   children = paths.passed.filter(passed => shape.parents[passed].has(category))
-  proof if paths.meeting > category {
-    overlap.gate_decides(shape, starts, paths.meeting, category)
-  } else {
-    sum_over_range(
-      children,
-      shape.parents.size,
-      _ => 1,
-      child => Int(shape.is_child(child, category) and shape.is_under(starts, child)),
-    )
-  }
+  proof sum_over_range(
+    children,
+    shape.parents.size,
+    _ => 1,
+    child => Int(shape.is_child(child, category) and shape.is_under(starts, child)),
+  )
 
   children
 }

@@ -4,7 +4,7 @@
 pub module
 
 part choosing, comparing, display, listing, narrowing, repeats
-part proofs/comparing, proofs/narrowing, proofs/parts, proofs/tree
+part proofs/comparing, proofs/narrowing, proofs/parts, proofs/repeats, proofs/tree
 
 import graph
 import unicode
@@ -13,18 +13,19 @@ import ./core/combinations {
   Group, are_groups, first_item, groups_of, is_group, positions_over, under_all,
 }
 import ./core/figures { are_right, figures_of, fits, is_right }
-import ./core/gates { amount_behind, gate_of, items_by_gate }
+import ./core/gates { amount_behind, are_items_of, gate_of, items_by_gate, may_repeat_at }
 import ./core/given {
   are_figures_of, has_category, has_flaw, has_good_names, is_loop, is_too_large, items_that_meet,
   meets,
 }
 import ./core/hierarchy { Hierarchy }
+import ./core/proofs/behind
 import ./core/proofs/counted { counted_items_add_up }
 import ./core/proofs/lists { counted_once, sum_over_range }
 import ./core/proofs/named { has_same_sums }
-import ./core/proofs/overlap { meets_below, overlap_of }
+import ./core/proofs/overlap { gate_excess, item_excess, overlap_of }
 import ./core/proofs/search { are_all_within, search_is_exact }
-import ./core/shape { FiledItem, Shape, are_distinct, top }
+import ./core/shape { FiledItem, Shape, are_distinct, are_some_before, top }
 import ./core/sums
 import ./core/under {
   amount_at, amount_of, amount_where, are_categories, counts_toward, is_item_under, is_only_under,

@@ -5,7 +5,9 @@
 // explained category itself. Links and filings from outside play no part.
 
 import ./hierarchy { Hierarchy }
-import ./shape { Shape, top }
+import ./proofs/behind { all_lead_to, gate_at }
+import ./proofs/search { are_all_within }
+import ./shape { Shape, are_distinct, top }
 
 // Returns the items under `category` by their gates, in the order that `within` comes to them. It
 // leaves out the plain ones that can't be repeats, since both they and their gate have one parent.
@@ -14,18 +16,32 @@ pub fn items_by_gate(
   within: [Size],
   category: Size,
 ) -> Map<Size, List<Size>> {
+  proved require are_all_within(hierarchy.shape, within, category)
+  claim never panics
+  claim every gate: Size {
+    are_items_of(hierarchy.shape, result.get(gate) else [], gate, category)
+  }
+
   shape = hierarchy.shape
   gates = gates_of(shape, within, category)
   var by_gate = Map<Size, List<Size>>(), seen = Set<Size>()
-  for below in within {
+  for done, below in within {
+    invariant have_been_sorted(shape, by_gate, seen, within[..done], [], category)
+
     gate = gates[below]
     is_shared = gate != category and shape.parents[gate].size > 1
-    for number in hierarchy.items[below] {
+    items = hierarchy.items[below]
+    for at, number in items {
+      invariant have_been_sorted(shape, by_gate, seen, within[..done], items[..at], category)
+
       filed = shape.items[number].categories
+      prove filed.has(below) and shape.is_under(filed, category)
       if filed.size == 1 {
+        proof behind.has_one_parent(shape, filed, category)
+        prove not is_in_any(shape, number, within[..done]) and not items[..at].has(number)
         if is_shared { by_gate.get_or_insert(gate, []).push(number) }
       } else if seen.add(number) {
-        by_gate.get_or_insert(common_gate(gates, filed, category), []).push(number)
+        by_gate.get_or_insert(common_gate(shape, gates, filed, category), []).push(number)
       }
     }
   }
@@ -35,12 +51,24 @@ pub fn items_by_gate(
 
 // Returns the gate of what's filed in each of these categories alone.
 fn gates_of(shape: Shape, within: [Size], category: Size) -> Map<Size, Size> {
+  proved require are_all_within(shape, within, category)
+  claim never panics
+  claim are_gates(shape, result, category) and every each in within { result.has(each) }
+
   var gates = Map<Size, Size>()
   gates.reserve(within.size)
 
   // Parents have lower numbers, so they come first.
-  for below in within.sorted() {
-    gate = common_gate(gates, shape.parents[below], category)
+  in_order = within.sorted()
+  for done, below in in_order {
+    invariant are_gates(shape, gates, category)
+    invariant every each in in_order[..done] { gates.has(each) }
+
+    prove every parent in shape.parents[below] {
+      if within.has(parent) { in_order[..done].has(parent) }
+    }
+
+    gate = common_gate(shape, gates, shape.parents[below], category)
     gates[below] = if gate == category { below } else { gate }
   }
 
@@ -48,9 +76,24 @@ fn gates_of(shape: Shape, within: [Size], category: Size) -> Map<Size, Size> {
 }
 
 // Returns the gate that all these parents lead to, or else `category`. Those outside it have none.
-fn common_gate(gates: Map<Size, Size>, parents: [Size], category: Size) -> Size {
+fn common_gate(shape: Shape, gates: Map<Size, Size>, parents: [Size], category: Size) -> Size {
+  proved require are_gates(shape, gates, category)
+  proved require every parent in parents {
+    parent < shape.parents.size and (gates.has(parent) or not shape.is_within(parent, category))
+  }
+
+  claim result == gate_of(shape, parents, category)
+
+  proof behind.parents_decide_all(shape, parents, category)
   var common: Size? = none
-  for parent in parents {
+  for done, parent in parents {
+    invariant if common is some(other) {
+      shape.is_under(parents[..done], category)
+        and all_lead_to(shape, parents[..done], other, category)
+    } else {
+      not shape.is_under(parents[..done], category)
+    }
+
     gate = gates.get(parent) else continue
     if common is some(other) and other != gate { return category }
     common = gate
@@ -98,4 +141,56 @@ pub spec fn amount_behind(shape: Shape, gate: Int, category: Size) -> Int {
   } else {
     0
   })
+}
+
+// Whether an item is under `category` and has this gate, and one of the two has several parents.
+pub spec fn may_repeat_at(shape: Shape, number: Int, gate: Size, category: Size) -> Bool {
+  item = shape.items.get(number) else return false
+  shape.is_under(item.categories, category)
+    and gate_of(shape, item.categories, category) == gate
+    and (item.categories.size > 1 or (gate != category and shape.parents[gate].size > 1))
+}
+
+pub spec fn are_items_of(shape: Shape, items: [Size], gate: Size, category: Size) -> Bool {
+  are_distinct(items) and every number: Size {
+    items.has(number) == may_repeat_at(shape, number, gate, category)
+  }
+}
+
+spec fn is_in_any(shape: Shape, number: Size, categories: [Size]) -> Bool {
+  number < shape.items.size
+    and any category in categories { shape.items[number].categories.has(category) }
+}
+
+// Whether just the items of the categories that are `done`, and some `more`, have been dealt with.
+spec fn have_been_sorted(
+  shape: Shape,
+  by_gate: Map<Size, List<Size>>,
+  seen: Set<Size>,
+  done: [Size],
+  more: [Size],
+  category: Size,
+) -> Bool {
+  (every number: Size {
+    seen.has(number)
+      == (number < shape.items.size
+        and shape.items[number].categories.size > 1
+        and (is_in_any(shape, number, done) or more.has(number)))
+  })
+    and every gate: Size {
+      are_distinct(by_gate.get(gate) else []) and every number: Size {
+        (by_gate.get(gate) else []).has(number)
+          == (may_repeat_at(shape, number, gate, category)
+            and (is_in_any(shape, number, done) or more.has(number)))
+      }
+    }
+}
+
+spec fn are_gates(shape: Shape, gates: Map<Size, Size>, category: Size) -> Bool {
+  every low, gate in gates {
+    low < shape.parents.size
+      and gate < shape.parents.size
+      and shape.is_within(low, category)
+      and gate == gate_at(shape, low, category)
+  }
 }

@@ -1,38 +1,37 @@
 // Why an overlap is the sum of its shared parts. Each item adds to it for every time that it's
-// counted after the first. If the item's paths meet below the category, the highest place where
-// they meet is counted just as often, and has the item in its exclusive total.
+// counted after the first. An item has one gate, so the overlap can be added up gate by gate, and
+// the items that have a branch as their gate are all counted just as often as that branch.
 
+import ../gates { amount_behind, are_items_of, gate_of, is_behind, may_repeat_at }
 import ../shape { FiledItem, Shape, are_some_before, own_of }
+import ../under { amount_at }
+import ./behind
+import ./lists { sum_over_range }
 import ./named { children_as_sum, total_if_child }
 import ./paths
+import ./search { are_all_within }
 
 spec fn extra_times(shape: Shape, parents: [Size], category: Size) -> Int {
   max(shape.times_counted(parents, category) - 1, 0)
 }
 
-pub spec fn meets_below(shape: Shape, parents: [Size], category: Size) -> Bool {
-  any gate in category + 1..shape.parents.size { shape.is_only_under(parents, gate) }
+// What an item adds to the overlap.
+pub spec fn item_excess(shape: Shape, number: Int, category: Size) -> Int {
+  item = shape.items.get(number) else return 0
+  extra_times(shape, item.categories, category) * item.amount
 }
 
-// The extra times that something answers for itself, since no category below does.
-pub spec fn own_extra(shape: Shape, parents: [Size], category: Size) -> Int {
-  if meets_below(shape, parents, category) { 0 } else { extra_times(shape, parents, category) }
+spec fn has_gate(shape: Shape, number: Int, gate: Int, category: Size) -> Bool {
+  shape.items.get(number) is some(item) and gate_of(shape, item.categories, category) == gate
 }
 
-spec fn branch_extra(shape: Shape, branch: Int, category: Size) -> Int {
-  if 0 <= branch < shape.parents.size {
-    own_extra(shape, shape.parents[branch], category)
-  } else {
-    0
-  }
+spec fn share(shape: Shape, number: Int, gate: Int, category: Size) -> Int {
+  if has_gate(shape, number, gate, category) { item_excess(shape, number, category) } else { 0 }
 }
 
-pub spec fn branch_excess(shape: Shape, branch: Int, category: Size) -> Int {
-  branch_extra(shape, branch, category) * shape.exclusive_of(shape.items, branch)
-}
-
-pub spec fn item_excess(shape: Shape, item: FiledItem, category: Size) -> Int {
-  own_extra(shape, item.categories, category) * item.amount
+// What the items that have this gate add to it.
+pub spec fn gate_excess(shape: Shape, gate: Int, category: Size) -> Int {
+  range_list(0, shape.items.size).sum(number => share(shape, number, gate, category))
 }
 
 pub spec fn overlap_of(shape: Shape, category: Size) -> Int {
@@ -41,52 +40,172 @@ pub spec fn overlap_of(shape: Shape, category: Size) -> Int {
     - shape.total_of(shape.items, category)
 }
 
-pub proof fn overlap_is_excesses(shape: Shape, category: Size) {
-  spec all = range_list(0, shape.parents.size)
-  claim overlap_of(shape, category)
-    == all.sum(branch => branch_excess(shape, branch, category))
-      + shape.items.sum(item => item_excess(shape, item, category))
+pub proof fn overlap_is_excesses(shape: Shape, within: [Size], category: Size) {
+  spec numbers = range_list(0, shape.items.size)
 
-  overlap_by_item(shape, category)
-  prove every item in shape.items {
-    extra_times(shape, item.categories, category) * item.amount
-      == item_excess(shape, item, category) + carried(shape, item, category)
-  } by {
-    one_answers(shape, item, category)
+  require category < shape.parents.size, are_all_within(shape, within, category)
+
+  claim overlap_of(shape, category) == within.sum(gate => gate_excess(shape, gate, category))
+  claim every item in shape.items {
+    any gate in within { gate == gate_of(shape, item.categories, category) }
   }
 
-  prove every branch in all {
-    branch_excess(shape, branch, category)
-      == shape.items.sum(item => share(shape, item, branch, category))
+  overlap_by_item(shape, category)
+  prove overlap_of(shape, category) == numbers.sum(number => item_excess(shape, number, category))
+  prove every item in shape.items { within.has(gate_of(shape, item.categories, category)) } by {
+    highest = gate_of(shape, item.categories, category)
+    if highest != category {
+      behind.has_same_gate(shape, item.categories, highest, category)
+    }
+  }
+
+  prove every number in numbers {
+    item_excess(shape, number, category) == within.sum(gate => share(shape, number, gate, category))
   } by {
-    sum_scaled(
-      shape.items,
-      branch_extra(shape, branch, category),
-      item => if shape.is_only_under(item.categories, branch) { item.amount } else { 0 },
-      item => share(shape, item, branch, category),
-    )
+    if within.find(gate_of(shape, shape.items[number].categories, category)) is some(at) {
+      sum_differs_at(within, at, gate => share(shape, number, gate, category), _ => 0)
+    }
   }
 
   sum_by_rows_or_columns(
-    shape.items,
-    all,
-    (item, branch) => share(shape, item, branch, category),
-    item => carried(shape, item, category),
-    branch => branch_excess(shape, branch, category),
+    numbers,
+    within,
+    (number, gate) => share(shape, number, gate, category),
+    number => item_excess(shape, number, category),
+    gate => gate_excess(shape, gate, category),
   )
 }
 
-// The part of a branch's excess that comes from one item.
-spec fn share(shape: Shape, item: FiledItem, branch: Int, category: Size) -> Int {
-  if shape.is_only_under(item.categories, branch) {
-    branch_extra(shape, branch, category) * item.amount
-  } else {
-    0
+// What has one parent is only counted again if its gate is.
+proof fn plain_is_counted_once(shape: Shape, parents: [Size], category: Size) {
+  require are_some_before(parents, shape.parents.size)
+  claim if not shape.is_under(parents, category)
+      or (parents.size == 1 and gate_of(shape, parents, category) == category) {
+    shape.times_counted(parents, category) <= 1
+  }
+
+  counted_if_under(shape, parents, category)
+  if parents.size == 1 and shape.is_under(parents, category) {
+    prove parents[0] == category or is_behind(shape, parents, parents[0], category)
   }
 }
 
-spec fn carried(shape: Shape, item: FiledItem, category: Size) -> Int {
-  range_list(0, shape.parents.size).sum(branch => share(shape, item, branch, category))
+// Only the items that may be repeats at a gate add anything there.
+pub proof fn only_these_add(shape: Shape, items: [Size], gate: Size, category: Size) {
+  require gate < shape.parents.size, are_items_of(shape, items, gate, category)
+  claim gate_excess(shape, gate, category)
+    == items.sum(number => item_excess(shape, number, category))
+  claim every number, item in shape.items {
+    if has_gate(shape, number, gate, category)
+        and shape.times_counted(item.categories, category) > 1 {
+      items.has(number)
+    }
+  }
+
+  prove every number, item in shape.items {
+    if has_gate(shape, number, gate, category)
+        and shape.times_counted(item.categories, category) > 1 {
+      items.has(number)
+    }
+  } by {
+    plain_is_counted_once(shape, item.categories, category)
+    if gate != category {
+      behind.has_same_gate(shape, item.categories, gate, category)
+      behind.is_counted_alike(shape, item.categories, gate, category)
+      plain_is_counted_once(shape, shape.parents[gate], category)
+    }
+  }
+
+  sum_over_range(
+    items,
+    shape.items.size,
+    number => item_excess(shape, number, category),
+    number => share(shape, number, gate, category),
+  )
+}
+
+// A branch with one parent is no repeat, and nor are its items.
+pub proof fn plain_branch_adds_nothing(shape: Shape, branch: Size, category: Size) {
+  require category < branch < shape.parents.size, shape.parents[branch].size == 1
+  claim gate_excess(shape, branch, category) == 0
+  claim shape.times_counted(shape.parents[branch], category) <= 1
+    or gate_of(shape, shape.parents[branch], category) != category
+  claim every item in shape.items {
+    gate_of(shape, item.categories, category) != branch
+      or shape.times_counted(item.categories, category) <= 1
+  }
+
+  plain_is_counted_once(shape, shape.parents[branch], category)
+  items_follow_branch(shape, branch, category)
+}
+
+// The items that have a branch as their gate are those behind it, unless it's behind another.
+pub proof fn items_follow_branch(shape: Shape, branch: Size, category: Size) {
+  spec parents = shape.parents[branch]
+
+  require category < branch < shape.parents.size
+
+  claim every item in shape.items {
+    (gate_of(shape, item.categories, category) == branch)
+      == (is_behind(shape, item.categories, branch, category)
+        and gate_of(shape, parents, category) == category)
+  }
+
+  claim every item in shape.items {
+    if is_behind(shape, item.categories, branch, category) {
+      shape.times_counted(item.categories, category) == shape.times_counted(parents, category)
+    }
+  }
+
+  behind.gates_are_above(shape, branch, category)
+  prove every item in shape.items {
+    if is_behind(shape, item.categories, branch, category) {
+      gate_of(shape, item.categories, category) == behind.gate_at(shape, branch, category)
+        and shape.times_counted(item.categories, category) == shape.times_counted(parents, category)
+    }
+  } by {
+    behind.has_same_gate(shape, item.categories, branch, category)
+    behind.is_counted_alike(shape, item.categories, branch, category)
+  }
+}
+
+// A shared branch's items add up to its amount, and each adds to the overlap as often as it does.
+pub proof fn branch_has_its_items(shape: Shape, items: [Size], branch: Size, category: Size) {
+  spec parents = shape.parents[branch]
+  spec sum = items.sum(number => amount_at(shape, number))
+
+  require category < branch < shape.parents.size, parents.size > 1
+  require are_items_of(shape, items, branch, category)
+
+  claim if gate_of(shape, parents, category) == category {
+    sum == amount_behind(shape, branch, category)
+  } else {
+    items.is_empty()
+  }
+
+  claim gate_excess(shape, branch, category) == extra_times(shape, parents, category) * sum
+
+  items_follow_branch(shape, branch, category)
+  only_these_add(shape, items, branch, category)
+  prove every number in items { may_repeat_at(shape, number, branch, category) }
+  sum_scaled(
+    items,
+    extra_times(shape, parents, category),
+    number => amount_at(shape, number),
+    number => item_excess(shape, number, category),
+  )
+  if gate_of(shape, parents, category) == category {
+    sum_over_range(
+      items,
+      shape.items.size,
+      number => amount_at(shape, number),
+      number => if has_gate(shape, number, branch, category) {
+        amount_at(shape, number)
+      } else {
+        0
+      },
+    )
+  }
 }
 
 spec fn amount_in_child(shape: Shape, item: FiledItem, child: Int, category: Size) -> Int {
@@ -152,95 +271,4 @@ pub proof fn counted_if_under(shape: Shape, parents: [Size], category: Size) {
   } by {
     paths.join(shape, parent, child, category)
   }
-}
-
-// An item's extra times are answered for once, by itself or by the highest of its gates below.
-proof fn one_answers(shape: Shape, item: FiledItem, category: Size) {
-  spec all = range_list(0, shape.parents.size)
-
-  require are_some_before(item.categories, shape.parents.size)
-
-  claim extra_times(shape, item.categories, category) * item.amount
-    == item_excess(shape, item, category) + carried(shape, item, category)
-
-  prove every branch in 0..shape.parents.size {
-    branch > category or branch_extra(shape, branch, category) == 0
-  } by {
-    counted_if_under(shape, shape.parents[branch], category)
-  }
-
-  if all.find_where(branch => branch > category and shape.is_only_under(item.categories, branch))
-      is some(gate) {
-    highest_gate_answers(shape, item.categories, gate, category)
-    sum_differs_at(all, gate, branch => share(shape, item, branch, category), _ => 0)
-  }
-}
-
-proof fn highest_gate_answers(shape: Shape, parents: [Size], gate: Size, category: Size) {
-  require parents.size > 0, category < gate < shape.parents.size, shape.is_only_under(parents, gate)
-  require every other in category + 1..gate { not shape.is_only_under(parents, other) }
-  claim branch_extra(shape, gate, category) == extra_times(shape, parents, category)
-  claim every lower in gate + 1..shape.parents.size {
-    if shape.is_only_under(parents, lower) { branch_extra(shape, lower, category) == 0 }
-  }
-
-  gate_is_counted_alike(shape, parents, gate, category)
-  prove every other in category + 1..shape.parents.size {
-    every parent in parents {
-      if shape.is_only_under(shape.parents[gate], other) {
-        other < gate and shape.is_only_within(parent, other)
-      }
-    }
-  } by {
-    paths.join_unavoidable(shape, parent, gate, other)
-  }
-
-  prove every lower in gate + 1..shape.parents.size {
-    if shape.is_only_under(parents, lower) { shape.is_only_under(shape.parents[lower], gate) }
-  } by {
-    paths.unavoidable_is_reached(shape, parents[0], lower)
-    paths.through_gate(shape, parents[0], gate, lower)
-  }
-}
-
-// What can only be reached through a gate below the category is in just the children that have the
-// gate.
-pub proof fn gate_decides(shape: Shape, parents: [Size], gate: Size, category: Size) {
-  require parents.size > 0, category < gate < shape.parents.size, shape.is_only_under(parents, gate)
-  claim not parents.has(category)
-  claim every child in 0..shape.parents.size {
-    if shape.is_child(child, category) {
-      shape.is_under(parents, child) == shape.is_within(gate, child)
-    }
-  }
-
-  paths.unavoidable_is_reached(shape, parents[0], gate)
-  prove every child in 0..shape.parents.size {
-    if shape.is_within(gate, child) { shape.is_within(parents[0], child) }
-  } by {
-    paths.join(shape, parents[0], gate, child)
-  }
-
-  prove every child in 0..shape.parents.size {
-    every parent in parents {
-      if shape.is_child(child, category) and shape.is_within(parent, child) {
-        shape.is_within(gate, child)
-      }
-    }
-  } by {
-    paths.through_gate(shape, parent, gate, child)
-  }
-}
-
-proof fn gate_is_counted_alike(shape: Shape, parents: [Size], gate: Size, category: Size) {
-  require parents.size > 0, category < gate < shape.parents.size, shape.is_only_under(parents, gate)
-  claim shape.times_counted(parents, category) == shape.times_counted(shape.parents[gate], category)
-
-  gate_decides(shape, parents, gate, category)
-  sum_differs_at(
-    range_list(0, shape.parents.size),
-    gate,
-    child => Int(shape.is_child(child, category) and shape.is_under(parents, child)),
-    child => Int(shape.is_child(child, category) and shape.is_under(shape.parents[gate], child)),
-  )
 }
