@@ -1,5 +1,5 @@
 // What a name can and can't do to the text that shows it.
-import rollup { Rollup }
+import rollup { Part, Problem, Refusal, Repeat, Rollup }
 import ./samples { category, item, shop_with_sale }
 
 const clearing_mug = "mug\u{1b}[2J"
@@ -29,4 +29,53 @@ test "a refusal's text is one line, though it has the exact name" {
   }
 
   panic("the name is unknown")
+}
+
+// Each text but the tree's that has names, with this one in every place that takes a name.
+fn texts_with(name: Text) -> List<Text> {
+  problems: List<Problem> = [
+    :category_loop([name, name]),
+    :duplicate_category(name),
+    :duplicate_item(name),
+    :unknown_parent(category: name, parent: name),
+    :unknown_category(item: name, category: name),
+    :overflow(name),
+  ]
+
+  refusals: List<Refusal> = [:unknown_category(name), :overflow(name)]
+  repeats: List<Repeat> = [
+    Repeat { member: :category(name), amount: 1, is_own: false, through: [name, name] },
+    Repeat { member: :item(name), amount: 1, is_own: true, through: [name] },
+  ]
+
+  part = Part { categories: [name, name], items: [], amount: 0 }
+  problems.map(each => "{each}")
+    + refusals.map(each => "{each}")
+    + repeats.map(each => "{each}")
+    + ["{part}"]
+}
+
+fn expect_shown_as_in_tree(name: Text) {
+  // The brackets show where the name is, whether or not the tree quotes it.
+  tree = Rollup.new([category("<{name}>")], []).tree_text()
+  start = tree.find('<') else panic("the name is in the tree")
+  end = tree.find_last('>') else panic("the name is in the tree")
+  shown = tree[start + 1..end]
+  expect texts_with(name) == texts_with("NAME").map(text => text.replace("NAME", shown))
+}
+
+test "every text shows a name's characters as the tree's does" (name: Text) {
+  expect_shown_as_in_tree(name)
+}
+
+test "that holds for every character" {
+  set_time_limit(120s)
+  for first in 0..0x110000 by 0x1000 {
+    var name = ""
+    for code in first..first + 0x1000 {
+      if Char.of(u32(code)) is some(c) { name.push_char(c) }
+    }
+
+    expect_shown_as_in_tree(name)
+  }
 }
