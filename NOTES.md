@@ -31,8 +31,6 @@ None.
   can be larger than the total.
 - Input is refused when any figure doesn't fit in an Int, even if all its totals do, as when an item
   of 2^62 is in two children.
-- Messages, and the text of a repeat or a part, give each name as it came, even with a newline or a
-  terminal escape in it. Only `tree_text` replaces those.
 - The slow cases that README.md lists are accepted. They cover narrowing, and a comparison whose
   answer is huge. There's no limit on the work that a call does.
 - Names are compared exactly, so case and spaces matter. An item may have the same name as a category.
@@ -45,8 +43,7 @@ None.
 - In the display tree, a category's items come before its children, each in the order they were given.
 - A row that points elsewhere still shows its amount, so that the children can be added up by eye.
 - A negative number of levels is the caller's mistake, and doesn't compile or else panics.
-- In `tree_text`, a control character in a name is shown as U+FFFD, and a direction mark is left out.
-- There a name is put in single quotes if it could pass for the layout: if it's empty, begins with a
+- In `tree_text`, a name is put in single quotes if it could pass for the layout: if it's empty, begins with a
   space, a character with no width, `-` or `'`, or has `(see under` or `(everything)` in it.
 - A comparison or a narrowing with an unknown category is refused for that, and not for size.
 - A part's text has commas in its count of items too, as in `in 1,200 items`.

@@ -158,6 +158,9 @@ A loop is named, as in `the categories form a loop: 'gifts' is under 'sale' is u
 | `:comparison_overflow` | One of a comparison's four figures, or a part's amount, doesn't fit in an Int. |
 | `:overflow(category)` | After narrowing, a figure of this category doesn't fit in an Int. It's none for the whole's. |
 
+## Names
+Names that are returned as data are exactly as you gave them. In all text (the tree's, and that of a `Repeat`, a `Part`, a `Problem` or a `Refusal`), a control character or a direction override is shown as U+FFFD, and a direction mark is left out. So a name can't add a line, or send an escape to the terminal.
+
 ## Speed
 A branch that's a plain tree is summed directly, with one addition for each link. Anything with several parents is tracked separately, but only until its paths meet again. Totaling 100,000 categories and a million items, a quarter of them shared, takes under a second. Nothing recurses, so any depth works.
 

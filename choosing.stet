@@ -12,7 +12,7 @@ pub type Refusal =
 Refusal is Shown {
   fn text(self) -> Text {
     match self {
-      :unknown_category(name) => "'{name}' isn't a category"
+      :unknown_category(name) => "{quoted(name)} isn't a category"
       :comparison_overflow => "a figure of the comparison (total, exclusive, sum, overlap or a part) doesn't fit in an Int"
       :overflow(category) => "{Problem.overflow(category)}"
     }

@@ -27,7 +27,7 @@ pub data Part {
 
 Part is Shown {
   fn text(self) -> Text {
-    names = @categories.map(name => "'{name}'").join(", ")
+    names = @categories.map(name => quoted(name)).join(", ")
     "under just {names}: {@amount.with_commas()} in {@items.size.with_noun("item")}"
   }
 }

@@ -3,7 +3,7 @@
 
 pub module
 
-part choosing, comparing, display, listing, narrowing, repeats
+part choosing, comparing, display, listing, names, narrowing, repeats
 part proofs/comparing, proofs/narrowing, proofs/parts, proofs/repeats, proofs/tree
 
 import graph
@@ -77,18 +77,18 @@ Problem is Shown {
   fn text(self) -> Text {
     match self {
       :category_loop(names) => {
-        chain = (names + names.first_items(1)).map(name => "'{name}'").join(" is under ")
+        chain = (names + names.first_items(1)).map(name => quoted(name)).join(" is under ")
         "the categories form a loop: {chain}"
       }
-      :duplicate_category(name) => "there are two categories named '{name}'"
-      :duplicate_item(name) => "there are two items named '{name}'"
+      :duplicate_category(name) => "there are two categories named {quoted(name)}"
+      :duplicate_item(name) => "there are two items named {quoted(name)}"
       :unknown_parent(category, parent) =>
-        "the category '{category}' is under '{parent}', which isn't a category"
+        "the category {quoted(category)} is under {quoted(parent)}, which isn't a category"
       :unknown_category(item, category) =>
-        "the item '{item}' is under '{category}', which isn't a category"
+        "the item {quoted(item)} is under {quoted(category)}, which isn't a category"
       :too_many_categories => "there are more than 2^30 categories, or links between them"
       :overflow(category) => {
-        place = if category is some(name) { "'{name}'" } else { "the whole hierarchy" }
+        place = if category is some(name) { quoted(name) } else { "the whole hierarchy" }
         "a figure of {place} (total, exclusive, own, children or overlap) doesn't fit in an Int"
       }
     }

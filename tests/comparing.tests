@@ -58,11 +58,11 @@ test "the first unknown category is named" {
   expect totals.compare([""]) fails :unknown_category("")
 }
 
-test "text has commas in its numbers, and gives names as they came" {
+test "text has commas in its numbers, and no newline from a name" {
   items = List.filled_by(1200, n => item("i{n}", -2, ["it's\n"]))
   comparison = Rollup.new([category("it's\n")], items).compare(["it's\n"])
-  expect "{comparison.parts[0]}" == "under just 'it's\n': -2,400 in 1,200 items"
-  expect "{Refusal.unknown_category("it's\n")}" == "'it's\n' isn't a category"
+  expect "{comparison.parts[0]}" == "under just 'it's\u{fffd}': -2,400 in 1,200 items"
+  expect "{Refusal.unknown_category("it's\n")}" == "'it's\u{fffd}' isn't a category"
   expect "{Refusal.comparison_overflow}"
     == "a figure of the comparison (total, exclusive, sum, overlap or a part) doesn't fit in an Int"
 }

@@ -56,7 +56,7 @@ test "narrowing is refused if a figure only fit because of an item that's left o
   unfiled = Rollup.new(categories, [item("x", huge, []), item("y", huge, ["books"]), refund])
   expect unfiled.narrow(without: ["returns"]) fails :overflow(none)
   expect "{Refusal.overflow("books\n")}"
-    == "a figure of 'books\n' (total, exclusive, own, children or overlap) doesn't fit in an Int"
+    == "a figure of 'books\u{fffd}' (total, exclusive, own, children or overlap) doesn't fit in an Int"
 }
 
 fn expect_same_as_rebuilt(sample: Sample, any_of: [Text], all_of: [Text], without: [Text]) {
