@@ -79,3 +79,19 @@ test "that holds for every character" {
     expect_shown_as_in_tree(name)
   }
 }
+
+test "a mark with no width doesn't let a name pass for the layout" {
+  mark = each("\u{200e}", "\u{200b}")
+  whole = "(every{mark}thing)"
+  items = [item("pan", 5, [whole]), item("mug (see{mark} under gifts)", 7, ["gifts"])]
+  text = Rollup.new([category(whole), category("gifts")], items).tree_text()
+  expect text.replace("\u{200b}", "") == """
+    total  exclusive  overlap
+        5          5        0  '(everything)'
+        5                        - pan
+        7          7        0  gifts
+        7                        - 'mug (see under gifts)'
+       12         12        0  (everything)
+
+    """
+}
