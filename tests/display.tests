@@ -309,8 +309,14 @@ test "a category's name can't move it under another, or make it an item" {
 // What a reader takes a line of the text to be, from the part after its figures.
 data Reading { indent: Size, is_item: Bool, is_pointer: Bool, is_whole: Bool = false }
 
+// A reader can't see a character that has no width.
+fn seen_in(text: Str) -> Text {
+  unicode.split_where(text, c => unicode.char_width(c) == 0).join("")
+}
+
 fn reading_of(label: Str) -> Reading? {
-  (blank, rest) = unicode.split_prefix_where(label, c => c.is_space() or unicode.char_width(c) == 0)
+  seen = seen_in(label)
+  (blank, rest) = unicode.split_prefix_where(seen, c => c.is_space())
   if rest.is_empty() { return none }
   Reading {
     indent: unicode.display_width(blank),
@@ -334,8 +340,7 @@ const name_pieces: List<Text> = [
   "(everything)",
 ]
 
-test "each line of the text reads as its row, whatever the names are" {
-  name = each(name_pieces) + each(name_pieces) + each(name_pieces)
+fn expect_reads_right(name: Text) {
   categories = [category("a"), category("b"), category(name, ["a", "b"])]
   totals = Rollup.new(categories, [item(name, 1, [name, "b"])])
   text = totals.tree_text()
@@ -347,6 +352,23 @@ test "each line of the text reads as its row, whatever the names are" {
       indent: 2 * row.depth,
       is_item: row.member is :item(_),
       is_pointer: row.shown_at is not none,
+    }
+  }
+}
+
+test "each line of the text reads as its row, whatever the names are" {
+  expect_reads_right(each(name_pieces) + each(name_pieces) + each(name_pieces))
+}
+
+fn chars_where(passes: fn(Char) -> Bool) -> List<Char> {
+  List.filled_by(0x110000, code => u32(code)).filter_map(code => Char.of(code)).filter(passes)
+}
+
+test "that holds with any character of no width, anywhere in a name" {
+  set_time_limit(120s)
+  for mark in chars_where(c => unicode.char_width(c) == 0) {
+    for name in ["(everything)", "a (see under b)", "- a", " a"] {
+      for at in 0..=name.size { expect_reads_right("{name[..at]}{mark}{name[at..]}") }
     }
   }
 }
