@@ -45,5 +45,6 @@ None.
 - A negative number of levels is the caller's mistake, and doesn't compile or else panics.
 - In `tree_text`, a name is put in single quotes if it could pass for the layout: if it's empty, begins with a
   space, a character with no width, `-` or `'`, or has `(see under` or `(everything)` in it.
+  It's quoted too if any of that holds with its characters of no width taken out.
 - A comparison or a narrowing with an unknown category is refused for that, and not for size.
 - A part's text has commas in its count of items too, as in `in 1,200 items`.

@@ -308,18 +308,6 @@ fn Rollup.cells(self, row: Row, rows: [Row]) -> List<Text> {
   }
 }
 
-// Quotes a name that could pass for indentation, or for one of the text's own signs.
-fn shown_name(name: Str) -> Text {
-  is_plain = name.chars.first() is some(first)
-    and not first.is_space()
-    and unicode.char_width(first) > 0
-    and first is not '-' | '\''
-    and not name.contains("(see under")
-    and not name.contains("(everything)")
-
-  if is_plain { name } else { "'{name}'" }
-}
-
 fn figure_cells(figures: Figures) -> List<Text> {
   [figures.total, figures.exclusive, figures.overlap].map(amount => amount.with_commas())
 }

@@ -5,3 +5,24 @@ part of rollup
 // Puts a name in a sentence. It goes through a table of one cell, so that the same characters are
 // replaced or left out as in the tree's text.
 fn quoted(name: Str) -> Text { unicode.format_table([["'{name}'"]], []).trim_suffix("\n") }
+
+// Puts a name in the tree's table. It's quoted if it needs that as it's given, or as it's seen.
+fn shown_name(name: Str) -> Text {
+  is_plain = looks_plain(name)
+    and (not name.chars.any(has_no_width)
+      or looks_plain(unicode.split_where(name, has_no_width).join("")))
+
+  if is_plain { name } else { "'{name}'" }
+}
+
+// Whether a name can't pass for indentation, or for one of the text's own signs.
+fn looks_plain(name: Str) -> Bool {
+  name.chars.first() is some(first)
+    and not first.is_space()
+    and not has_no_width(first)
+    and first is not '-' | '\''
+    and not name.contains("(see under")
+    and not name.contains("(everything)")
+}
+
+fn has_no_width(c: Char) -> Bool { unicode.char_width(c) == 0 }
