@@ -95,3 +95,25 @@ test "a mark with no width doesn't let a name pass for the layout" {
 
     """
 }
+
+test "a space at the end of a name can be seen" {
+  whole = "(every\u{200e}thing)"
+  items = [
+    item("pan", 5, [whole]),
+    item("mug (see\u{200e} under gifts)", 7, ["gifts"]),
+    item("mug", 1, ["gifts"]),
+    item("mug ", 2, ["gifts"]),
+  ]
+
+  expect Rollup.new([category(whole), category("gifts")], items).tree_text() == """
+    total  exclusive  overlap
+        5          5        0  '(everything)'
+        5                        - pan
+       10         10        0  gifts
+        7                        - 'mug (see under gifts)'
+        1                        - mug
+        2                        - 'mug '
+       15         15        0  (everything)
+
+    """
+}
