@@ -373,6 +373,28 @@ test "that holds with any character of no width, anywhere in a name" {
   }
 }
 
+// What a reader takes a name to be. Only quotes show that there's anything blank around it.
+fn name_in(label: Str) -> Text {
+  seen = seen_in(label)
+  trimmed = unicode.trim(seen)
+  trimmed.strip_prefix("'")?.strip_suffix("'") else trimmed
+}
+
+test "a reader can tell where a name begins and ends, whatever spaces it has" {
+  // A control character is shown as U+FFFD, so it isn't blank.
+  space = each(chars_where(c => c.is_space() and not c.is_unsafe_to_print()))
+  edges: List<Text> = ["", "{space}", "'", "\u{200b}", "{space}\u{200e}", "\u{200b}{space}"]
+  for before in edges {
+    for after in edges {
+      name = "{before}mug{after}"
+      text = Rollup.new([category(name)], [item(name, 1, [name])]).tree_text()
+      [heading, category_line, item_line, _] = text.lines() else panic("there are two rows")
+      expect name_in(category_line[heading.size..]) == seen_in(name)
+      expect name_in(item_line[heading.size + "    - ".size..]) == seen_in(name)
+    }
+  }
+}
+
 test "a pointer names a category just as that category's own line does" {
   (name, shown) =
     each((" a ", "' a '"), ("", "''"), ("'a'", "''a''"), ("$5 men's-wear", "$5 men's-wear"))
