@@ -33,7 +33,7 @@ None.
   of 2^62 is in two children.
 - The slow cases that README.md lists are accepted. They cover narrowing, and a comparison whose
   answer is huge. There's no limit on the work that a call does.
-- Names are compared exactly, so case and spaces matter. An item may have the same name as a category.
+- An item may have the same name as a category.
 - Categories may be given in any order. Naming a parent twice is the same as naming it once.
 - An item that's in no category counts only toward the whole, and is shown at the top level.
 - If the input has several problems, one is reported. A loop that's named may not be the shortest.
@@ -43,8 +43,9 @@ None.
 - In the display tree, a category's items come before its children, each in the order they were given.
 - A row that points elsewhere still shows its amount, so that the children can be added up by eye.
 - A negative number of levels is the caller's mistake, and doesn't compile or else panics.
-- In `tree_text`, a name is put in single quotes if it could pass for the layout: if it's empty, begins with a
-  space, a character with no width, `-` or `'`, or has `(see under` or `(everything)` in it.
-  It's quoted too if any of that holds with its characters of no width taken out.
+- In `tree_text`, a name is put in single quotes if it's empty, begins or ends with a space, begins
+  with a character of no width, `-` or `'`, or has `(see under` or `(everything)` in it. It's quoted
+  too if any of that holds with its characters of no width taken out. A space is any of Unicode's,
+  even a tab or a newline.
 - A comparison or a narrowing with an unknown category is refused for that, and not for size.
 - A part's text has commas in its count of items too, as in `in 1,200 items`.

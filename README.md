@@ -159,6 +159,8 @@ A loop is named, as in `the categories form a loop: 'gifts' is under 'sale' is u
 | `:overflow(category)` | After narrowing, a figure of this category doesn't fit in an Int. It's none for the whole's. |
 
 ## Names
+Names are compared exactly, so case and spaces matter: `"mug"` and `"mug "` are two names. The tree's text puts a name in single quotes if it begins or ends with a space, or could pass for the layout, even once its characters of no width are taken out. Other look-alikes, such as two spellings of é, aren't detected. They count as different names, though they look the same.
+
 Names that are returned as data are exactly as you gave them. In all text (the tree's, and that of a `Repeat`, a `Part`, a `Problem` or a `Refusal`), a control character or a direction override is shown as U+FFFD, and a direction mark is left out. So a name can't add a line, or send an escape to the terminal.
 
 ## Speed

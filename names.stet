@@ -15,12 +15,15 @@ fn shown_name(name: Str) -> Text {
   if is_plain { name } else { "'{name}'" }
 }
 
-// Whether a name can't pass for indentation, or for one of the text's own signs.
+// Whether a name can't pass for indentation or one of the text's own signs, and hides no space at
+// its end.
 fn looks_plain(name: Str) -> Bool {
   name.chars.first() is some(first)
     and not first.is_space()
     and not has_no_width(first)
     and first is not '-' | '\''
+    and name.chars.last() is some(last)
+    and not last.is_space()
     and not name.contains("(see under")
     and not name.contains("(everything)")
 }

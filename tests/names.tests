@@ -70,9 +70,9 @@ test "every text shows a name's characters as the tree's does" (name: Text) {
 
 test "that holds for every character" {
   set_time_limit(120s)
-  for first in 0..0x110000 by 0x1000 {
+  for first in 0..0x110000 by 0x100 {
     var name = ""
-    for code in first..first + 0x1000 {
+    for code in first..first + 0x100 {
       if Char.of(u32(code)) is some(c) { name.push_char(c) }
     }
 
