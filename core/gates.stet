@@ -64,10 +64,6 @@ fn gates_of(shape: Shape, within: [Size], category: Size) -> Map<Size, Size> {
     invariant are_gates(shape, gates, category)
     invariant every each in in_order[..done] { gates.has(each) }
 
-    prove every parent in shape.parents[below] {
-      if within.has(parent) { in_order[..done].has(parent) }
-    }
-
     gate = common_gate(shape, gates, shape.parents[below], category)
     gates[below] = if gate == category { below } else { gate }
   }

@@ -77,8 +77,6 @@ proof fn Rollup.items_settle_gate(
   claim @are_repeats_at(repeats, gate, category)
 
   overlap.only_these_add(shape, items, gate, category)
-  overlap.counted_if_under(shape, shape.parents[gate], category)
-  prove not is_repeated_branch(shape, gate, category)
 }
 
 // Each repeat belongs to just one of the gates, and their excesses make up the overlap.

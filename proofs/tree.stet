@@ -263,7 +263,6 @@ proof fn Rollup.each_is_expanded(
     prove every at, each in layout.placed {
       if each.node is :category(category) { layout.expanded_at.has(category) }
     } by {
-      @none_is_higher(layout, with_items, last, lowest, at)
       if each.node is :category(number) {
         @is_expanded_highest(layout, with_items, last, lowest, number)
       }
@@ -393,7 +392,6 @@ proof fn Rollup.room_reaches_all(
 
   parent = @hierarchy.shape.parents[category][0]
   @room_reaches_all(layout, with_items, levels, lowest, parent)
-  prove @hierarchy.children[parent].has(category)
   @is_placed(layout, with_items, levels, lowest, :category(category), parent)
 }
 

@@ -87,22 +87,6 @@ proof fn shares_higher_gates(shape: Shape, parents: [Size], gate: Size, category
   }
 }
 
-// What's filed under a category can only be behind those above it.
-pub proof fn gates_are_above(shape: Shape, low: Size, category: Size) {
-  require low < shape.parents.size
-  claim every gate in low..shape.parents.size {
-    not is_behind(shape, shape.parents[low], gate, category)
-  }
-
-  prove every gate in low..shape.parents.size {
-    every parent in shape.parents[low] {
-      if shape.is_within(parent, category) { can_avoid(shape, parent, gate, category) }
-    }
-  } by {
-    goes_through(shape, parent, gate, category)
-  }
-}
-
 // The gate of what's filed in `low` alone.
 pub spec fn gate_at(shape: Shape, low: Size, category: Size) -> Int {
   parents = shape.parents.get(low) else return low
@@ -117,18 +101,13 @@ pub proof fn has_same_gate(shape: Shape, parents: [Size], gate: Size, category: 
   claim gate_of(shape, parents, category) == gate_at(shape, gate, category)
 
   shares_higher_gates(shape, parents, gate, category)
-  gates_are_above(shape, gate, category)
 }
 
 proof fn gate_at_is_gate(shape: Shape, low: Size, category: Size) {
   require low < shape.parents.size, shape.is_within(low, category)
   claim gate_at(shape, low, category) == gate_of(shape, [low], category)
 
-  if low == category {
-    gates_are_above(shape, low, category)
-  } else {
-    has_same_gate(shape, [low], low, category)
-  }
+  if low != category { has_same_gate(shape, [low], low, category) }
 }
 
 // Whether each of these parents that's within the category has this gate.
@@ -160,16 +139,6 @@ proof fn parents_decide(shape: Shape, parents: [Size], gate: Size, category: Siz
     } by {
       has_same_gate(shape, [parent], gate, category)
     }
-  } else if shape.is_under(parents, category) and all_lead_to(shape, parents, gate, category) {
-    prove every parent in parents {
-      if shape.is_within(parent, category) {
-        is_behind(shape, [parent], gate, category) and gate_at(shape, gate, category) == gate
-      }
-    } by {
-      has_same_gate(shape, [parent], gate, category)
-    }
-
-    has_same_gate(shape, parents, gate, category)
   }
 }
 
@@ -197,7 +166,6 @@ pub proof fn has_one_parent(shape: Shape, parents: [Size], category: Size) {
   claim gate_of(shape, parents, category) == gate_at(shape, parents[0], category)
 
   gate_at_is_gate(shape, parents[0], category)
-  prove parents == [parents[0]]
 }
 
 proof fn child_is_above_gate(shape: Shape, low: Size, gate: Size, child: Size, category: Size) {
@@ -206,8 +174,6 @@ proof fn child_is_above_gate(shape: Shape, low: Size, gate: Size, child: Size, c
   claim if shape.is_within(low, child) and not can_avoid(shape, low, gate, category) {
     shape.is_within(gate, child)
   }
-
-  prove can_avoid(shape, category, gate, category)
 
   if low < shape.parents.size {
     prove every parent in shape.parents[low] {
@@ -261,22 +227,14 @@ pub proof fn is_counted_alike(shape: Shape, parents: [Size], gate: Size, categor
   )
 }
 
-// What the top can only reach through a gate, so can a category between them. For the top itself,
-// the two are the same.
+// If the top can only reach something through a gate, the same goes for a category above the gate.
 proof fn seen_from_top(shape: Shape, low: Size, gate: Size, category: Size) {
   decreases low
   require category < gate, low < shape.parents.size
   claim if shape.is_only_within(low, gate) { not can_avoid(shape, low, gate, category) }
-  claim if category == top {
-    shape.is_only_within(low, gate) or can_avoid(shape, low, gate, top)
-  }
 
   prove every parent in shape.parents[low] {
-    if shape.is_only_within(parent, gate) {
-      not can_avoid(shape, parent, gate, category)
-    } else {
-      category != top or can_avoid(shape, parent, gate, top)
-    }
+    if shape.is_only_within(parent, gate) { not can_avoid(shape, parent, gate, category) }
   } by {
     seen_from_top(shape, parent, gate, category)
   }
@@ -293,8 +251,6 @@ pub proof fn paths_meet_above(shape: Shape, parents: [Size], meeting: Size, cate
     prove every parent in parents { not can_avoid(shape, parent, meeting, category) } by {
       seen_from_top(shape, parent, meeting, category)
     }
-
-    prove is_behind(shape, parents, meeting, category)
   }
 }
 
@@ -305,11 +261,5 @@ pub proof fn whole_has_exclusive_amounts(shape: Shape, gate: Size) {
   prove every category in 0..shape.parents.size { shape.is_within(category, top) }
   prove every low in 0..shape.parents.size {
     shape.is_only_within(low, gate) == not can_avoid(shape, low, gate, top)
-  } by {
-    seen_from_top(shape, low, gate, top)
-  }
-
-  prove every item in shape.items {
-    is_behind(shape, item.categories, gate, top) == shape.is_only_under(item.categories, gate)
   }
 }

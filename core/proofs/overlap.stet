@@ -2,7 +2,7 @@
 // counted after the first. An item has one gate, so the overlap can be added up gate by gate, and
 // the items that have a branch as their gate are all counted just as often as that branch.
 
-import ../gates { amount_behind, are_items_of, gate_of, is_behind, may_repeat_at }
+import ../gates { amount_behind, are_items_of, gate_of, is_behind }
 import ../shape { FiledItem, Shape, are_some_before, own_of }
 import ../under { amount_at }
 import ./behind
@@ -108,7 +108,6 @@ pub proof fn only_these_add(shape: Shape, items: [Size], gate: Size, category: S
       items.has(number)
     }
   } by {
-    plain_is_counted_once(shape, item.categories, category)
     if gate != category {
       behind.has_same_gate(shape, item.categories, gate, category)
       behind.is_counted_alike(shape, item.categories, gate, category)
@@ -157,7 +156,6 @@ pub proof fn items_follow_branch(shape: Shape, branch: Size, category: Size) {
     }
   }
 
-  behind.gates_are_above(shape, branch, category)
   prove every item in shape.items {
     if is_behind(shape, item.categories, branch, category) {
       gate_of(shape, item.categories, category) == behind.gate_at(shape, branch, category)
@@ -187,7 +185,6 @@ pub proof fn branch_has_its_items(shape: Shape, items: [Size], branch: Size, cat
 
   items_follow_branch(shape, branch, category)
   only_these_add(shape, items, branch, category)
-  prove every number in items { may_repeat_at(shape, number, branch, category) }
   sum_scaled(
     items,
     extra_times(shape, parents, category),
