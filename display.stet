@@ -132,25 +132,12 @@ fn Rollup.highest_levels(self, last: LevelCount) -> Map<Size, Int> {
     spec before = highest
     prove every parent in on_level { parent < @hierarchy.children.size }
     below = on_level.flat_map(parent => @hierarchy.children[parent])
-    prove every child in below {
-      child < @hierarchy.names.size
-        and any parent in @hierarchy.shape.parents[child] { before.get(parent) == level }
-    }
-
-    prove every parent in on_level {
-      every child in @hierarchy.children[parent] { below.has(child) }
-    }
-
+    prove @are_just_below(below, before, level)
     on_level.clear()
     for done, child in below {
+      invariant has_added(highest, before, below[..done], level + 1)
       invariant every each: Size {
-        is_new = below[..done].has(each) and not before.has(each)
-        on_level.has(each) == is_new
-          and if is_new {
-            highest.get(each) == level + 1
-          } else {
-            highest.get(each) == before.get(each)
-          }
+        on_level.has(each) == (below[..done].has(each) and not before.has(each))
       }
 
       if highest.has(child) { continue }
@@ -158,31 +145,13 @@ fn Rollup.highest_levels(self, last: LevelCount) -> Map<Size, Int> {
       on_level.push(child)
     }
 
-    prove every each, at in before { highest.get(each) == at }
-    prove every each in below { highest.get(each) is some(at) and at <= level + 1 }
-    prove every each, at in highest {
-      before.get(each) == at or (below.has(each) and at == level + 1)
-    }
-
-    prove every category, at in highest {
-      category < @hierarchy.names.size and 0 <= at <= level + 1
-    }
-
-    prove every category, at in highest {
-      category == top
-        or any parent in @hierarchy.shape.parents[category] { highest.get(parent) == at - 1 }
-    }
-
-    prove every category, at in highest {
-      at == level + 1 or every child in @hierarchy.children[category] {
-        highest.get(child) is some(lower) and lower <= at + 1
-      }
-    }
+    proof @level_is_added(highest, before, below, level)
   }
 
   highest
 }
 
+// A row can point to a later one, so the rows are only made once all their places are known.
 fn Rollup.rows_of(self, layout: Layout) -> List<Row> {
   proved require @has_each_expanded(layout)
   claim never panics

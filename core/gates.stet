@@ -9,8 +9,9 @@ import ./proofs/behind { all_lead_to, gate_at }
 import ./proofs/search { are_all_within }
 import ./shape { Shape, are_distinct, top }
 
-// Returns the items under `category` by their gates, in the order that `within` comes to them. It
-// leaves out the plain ones that can't be repeats, since both they and their gate have one parent.
+// Returns the items under `category` by their gates, in the order that `within` comes to them. An
+// item that's in one category can only be repeated along with a shared branch, so it's left out
+// unless its gate is one.
 pub fn items_by_gate(
   hierarchy: Hierarchy,
   within: [Size],
@@ -139,7 +140,8 @@ pub spec fn amount_behind(shape: Shape, gate: Int, category: Size) -> Int {
   })
 }
 
-// Whether an item is under `category` and has this gate, and one of the two has several parents.
+// Whether an item is under `category` and has this gate, and is shared or has a shared branch as
+// that gate.
 pub spec fn may_repeat_at(shape: Shape, number: Int, gate: Size, category: Size) -> Bool {
   item = shape.items.get(number) else return false
   shape.is_under(item.categories, category)

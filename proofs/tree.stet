@@ -161,6 +161,64 @@ spec fn Rollup.are_rows_of(self, rows: [Row], layout: Layout) -> Bool {
   }
 }
 
+// Whether these are the children of the categories on a level.
+spec fn Rollup.are_just_below(self, below: [Size], highest: Map<Size, Int>, level: Int) -> Bool {
+  (every child in below {
+    child < @hierarchy.names.size
+      and any parent in @hierarchy.shape.parents[child] { highest.get(parent) == level }
+  })
+    and every parent, at in highest {
+      at != level or every child in @hierarchy.children[parent] { below.has(child) }
+    }
+}
+
+// Whether each of these that had no level now has this one, and nothing else has changed.
+spec fn has_added(
+  highest: Map<Size, Int>,
+  before: Map<Size, Int>,
+  added: [Size],
+  level: Int,
+) -> Bool {
+  every each: Size {
+    if added.has(each) and not before.has(each) {
+      highest.get(each) == level
+    } else {
+      highest.get(each) == before.get(each)
+    }
+  }
+}
+
+proof fn Rollup.level_is_added(
+  self,
+  highest: Map<Size, Int>,
+  before: Map<Size, Int>,
+  below: [Size],
+  level: Int,
+) {
+  require @are_highest_levels(before, level), @are_just_below(below, before, level)
+  require has_added(highest, before, below, level + 1)
+  claim @are_highest_levels(highest, level + 1)
+
+  prove every each, at in before { highest.get(each) == at }
+  prove every each in below { highest.get(each) is some(at) and at <= level + 1 }
+  prove every each, at in highest {
+    before.get(each) == at or (below.has(each) and at == level + 1)
+  }
+
+  prove every category, at in highest { category < @hierarchy.names.size and 0 <= at <= level + 1 }
+
+  prove every category, at in highest {
+    category == top
+      or any parent in @hierarchy.shape.parents[category] { highest.get(parent) == at - 1 }
+  }
+
+  prove every category, at in highest {
+    at == level + 1 or every child in @hierarchy.children[category] {
+      highest.get(child) is some(lower) and lower <= at + 1
+    }
+  }
+}
+
 // No placement is above its category's highest level, since its parent's isn't.
 proof fn Rollup.none_is_higher(
   self,
@@ -212,6 +270,7 @@ spec fn depth_under(layout: Layout, category: Size) -> Int {
   (layout.placed.get(layout.expanded_at.get(category) else 0)?.depth else 0) + 1
 }
 
+// Whether a category is the top or is expanded, and the level under it is shown.
 spec fn is_open(layout: Layout, category: Size, levels: LevelCount?) -> Bool {
   (category == top or layout.expanded_at.has(category))
     and is_shown(depth_under(layout, category), levels)
@@ -395,7 +454,7 @@ proof fn Rollup.room_reaches_all(
   @is_placed(layout, with_items, levels, lowest, :category(category), parent)
 }
 
-// So each of those placements has a row there.
+// All that's filed in an expanded category has a row under it, if that level is shown.
 proof fn Rollup.place_is_filled(
   self,
   rows: [Row],
