@@ -199,23 +199,8 @@ proof fn Rollup.level_is_added(
   require has_added(highest, before, below, level + 1)
   claim @are_highest_levels(highest, level + 1)
 
-  prove every each, at in before { highest.get(each) == at }
-  prove every each in below { highest.get(each) is some(at) and at <= level + 1 }
   prove every each, at in highest {
     before.get(each) == at or (below.has(each) and at == level + 1)
-  }
-
-  prove every category, at in highest { category < @hierarchy.names.size and 0 <= at <= level + 1 }
-
-  prove every category, at in highest {
-    category == top
-      or any parent in @hierarchy.shape.parents[category] { highest.get(parent) == at - 1 }
-  }
-
-  prove every category, at in highest {
-    at == level + 1 or every child in @hierarchy.children[category] {
-      highest.get(child) is some(lower) and lower <= at + 1
-    }
   }
 }
 
