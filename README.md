@@ -201,7 +201,7 @@ These are proved for any categories and items that you give `Rollup.new`. `stet 
 - Its repeats' excesses add up to the overlap. An excess is a repeat's amount, for each time that it's counted after the first.
 - Each repeat is a real item or category. It's counted at least twice, and `is_own` and `through` say just where.
 - A repeat has its item's amount, or the sum of the items for which every path from the explained category goes through its category. In the whole's explanation, that's the exclusive total.
-- There's one repeat for each item or category whose amount isn't 0, that's counted more than once, and whose paths from the explained category don't all go through one category between them. If a category's amount doesn't fit in an Int, its items take its place. There are no others.
+- There's one repeat for each item or category whose amount isn't 0, that's counted more than once, and that doesn't belong to one lower category alone, going by just the paths from the explained category. If such a category's amount doesn't fit in an Int, its items take its place. There are no others.
 - The largest excesses come first, whatever their sign, and the names in `through` are sorted.
 
 **The rows of `tree`,** for every call that returns:
@@ -236,4 +236,4 @@ These are proved for any categories and items that you give `Rollup.new`. `stet 
 - That a narrowed hierarchy puts its rows, and repeats that tie, in the same order as one that's built from its items.
 - That the calls for explanations and trees end, and that `tree_text` doesn't panic.
 
-The tests compare figures, explanations, listings, comparisons, narrowings, trees and their text (at every number of levels) with a plain model, on every loop-free way to link five categories and on generated hierarchies. They also try very wide ones, every way to link four categories for loops, amounts near the limits of an Int, and names that are nearly alike or look like the text's layout. test/large.stet runs a million items. No test is large enough to be refused for having over 2^30 categories or links, and the speeds above were measured by hand.
+The tests compare figures, explanations, listings, comparisons, narrowings, trees and their text (at every number of levels) with a plain model, on every loop-free way to link five categories and on generated hierarchies. They also try very wide ones, every way to link four categories for loops, amounts near the limits of an Int, names that are nearly alike or look like the text's layout, and every Unicode character in a name. test/large.stet runs a million items. No test is large enough to be refused for having over 2^30 categories or links, and the speeds above were measured by hand.
