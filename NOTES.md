@@ -11,41 +11,31 @@ None.
 4. The explanation of an overlap names what was repeated and where, and adds up to that overlap.
    Nothing outside the category changes it.
 5. A loop of categories is refused and named, and a hierarchy without one is never refused as a loop.
-6. With any number of levels, the display tree has one row for each filing that some path from the
-   top reaches within them, and no other. It expands each shared branch that's shown once, and
-   points to that place from every other.
+6. The display tree has one row for each filing that some path from the top reaches within the levels
+   that were asked for, and no other row, so none is below the last level. It expands each shared
+   branch that's shown once, and points to that place from every other. The number of levels never
+   changes a figure, and enough levels for the whole tree give the same answer as leaving them out.
 7. A figure is exact, or else the input is refused. Nothing is wrapped, rounded or dropped.
 8. A listing has exactly the items that its figure counts, and adds up to that figure.
 9. In a comparison, every item under a chosen category is in exactly one part, and no other item is
    in any. So the parts add up to the comparison's total, and those that name a category add up to
    that category's total.
 10. A narrowed hierarchy has exactly the items that meet its conditions, and keeps all these rules.
-11. No row of the display tree is below the last level that was asked for.
-12. The number of levels never changes a figure. With at least as many levels as the tree has, the
-    answer is the same as without the option.
 
 ## Other rules
-- An exclusive total is the items that belong to a category alone: every path from the top to them
-  goes through it. The items that are filed directly under it are reported as `own`.
 - An amount may be negative, as for a refund. An overlap can then be negative, and an exclusive total
   can be larger than the total.
-- Input is refused when any figure doesn't fit in an Int, even if all its totals do, as when an item
-  of 2^62 is in two children.
-- The slow cases that README.md lists are accepted. They cover narrowing, and a comparison whose
-  answer is huge. There's no limit on the work that a call does.
+- There's no limit on the work that a call does, even in the slow cases that README.md lists.
 - An item may have the same name as a category.
 - Categories may be given in any order. Naming a parent twice is the same as naming it once.
 - An item that's in no category counts only toward the whole, and is shown at the top level.
 - If the input has several problems, one is reported. A loop that's named may not be the shortest.
 - More than 2^30 categories, or links between them, are refused, since `graph` holds no more.
-- A repeat whose amount is 0 is left out.
 - When a shared category's items are listed singly, that covers those of the categories below it too.
 - In the display tree, a category's items come before its children, each in the order they were given.
 - A row that points elsewhere still shows its amount, so that the children can be added up by eye.
-- A negative number of levels is the caller's mistake, and doesn't compile or else panics.
 - In `tree_text`, a name is put in single quotes if it's empty, begins or ends with a space, begins
   with a character of no width, `-` or `'`, or has `(see under` or `(everything)` in it. It's quoted
   too if any of that holds with its characters of no width taken out. A space is any of Unicode's,
   even a tab or a newline.
-- A comparison or a narrowing with an unknown category is refused for that, and not for size.
 - A part's text has commas in its count of items too, as in `in 1,200 items`.
