@@ -2,7 +2,7 @@ import rollup { Item, Member, Repeat, Rollup }
 import sim
 import ./model
 import ./samples {
-  Sample, Sketch, category, chain, item, shop, shop_with_sale, small_world, wide_store,
+  Sample, Sketch, category, chain, item, shop, shop_of, shop_with_sale, small_world, wide_store,
 }
 
 fn explanation(totals: Rollup, name: Str) -> List<Text> {
@@ -49,6 +49,57 @@ test "repeats that cancel out are still named, even if their excess is too large
   excess = i128(Int.max_value()) * 2
   expect totals.whole().overlap == 0
   expect totals.explain_whole().map(repeat => repeat.excess()) == [excess, -excess]
+}
+
+test "when repeats tie, a category comes before the items, whatever their sign" {
+  totals = shop_of([
+    item("apron", 5, ["gifts", "kitchen"]),
+    item("blue mug", 5, ["mugs"]),
+    item("refund", -5, ["gifts", "kitchen"]),
+  ]).totals()
+
+  expect totals.figures("store")?.overlap == 5
+  expect totals.explain("store")?.map(repeat => repeat.member)
+    == [:category("mugs"), :item("apron"), :item("refund")]
+}
+
+test "when items tie, the one that's filed nearest comes first, and then the one given first" {
+  totals = shop_of([
+    item("red mug", 5, ["mugs", "gifts"]),
+    item("apron", 5, ["gifts", "kitchen"]),
+    item("card", 5, ["store", "kitchen"]),
+  ]).totals()
+
+  expect explanation(totals, "store") == [
+    "the item 'card' (5) is counted 2 times: directly and through 'kitchen'",
+    "the item 'red mug' (5) is counted 2 times: through 'gifts', 'kitchen'",
+    "the item 'apron' (5) is counted 2 times: through 'gifts', 'kitchen'",
+  ]
+}
+
+test "a repeat with a smaller amount comes first if it adds more to the overlap" {
+  items = [item("card", 1200, ["store", "mugs"]), item("pan", 2000, ["gifts", "kitchen"])]
+  totals = shop_of(items).totals()
+  expect totals.figures("store")?.overlap == 4400
+  expect explanation(totals, "store") == [
+    "the item 'card' (1,200) is counted 3 times: directly and through 'gifts', 'kitchen'",
+    "the item 'pan' (2,000) is counted 2 times: through 'gifts', 'kitchen'",
+  ]
+}
+
+test "a shared branch inside another is only named in the explanation of that other" {
+  var sample = shop_of([item("blue mug", 200, ["mugs"]), item("flask", 30, ["flasks"])])
+  sample.categories.extend([
+    category("tea", ["mugs"]),
+    category("travel", ["mugs"]),
+    category("flasks", ["tea", "travel"]),
+  ])
+
+  totals = sample.totals()
+  expect explanation(totals, "store")
+    == ["the category 'mugs' (230) is counted 2 times: through 'gifts', 'kitchen'"]
+  expect explanation(totals, "mugs")
+    == ["the category 'flasks' (30) is counted 2 times: through 'tea', 'travel'"]
 }
 
 // Checks one repeat against the model, for a category with these children.

@@ -195,6 +195,30 @@ test "if the whole tree fits, a shared branch stays at its first row" {
   expect shop.tree_text(with_items: false, levels: 4).contains("mugs (see under cups)")
 }
 
+test "a shared branch with two highest rows is expanded at the first of them" {
+  categories = [
+    category("store"),
+    category("sale"),
+    category("outlet"),
+    category("gifts", ["store"]),
+    category("mugs", ["gifts", "outlet", "sale"]),
+  ]
+
+  expect Rollup.new(categories, [item("blue mug", 200, ["mugs"])]).tree_text(levels: 3) == """
+    total  exclusive  overlap
+      200          0        0  store
+      200          0        0    gifts
+      200                          mugs (see under sale)
+      200          0        0  sale
+      200        200        0    mugs
+      200                          - blue mug
+      200          0        0  outlet
+      200                        mugs (see under sale)
+      200        200      400  (everything)
+
+    """
+}
+
 test "a row can point to a later one" {
   categories = [
     category("store"),

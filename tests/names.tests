@@ -1,6 +1,6 @@
 // What a name can and can't do to the text that shows it.
 import rollup { Part, Problem, Refusal, Repeat, Rollup }
-import ./samples { category, item, shop_with_sale }
+import ./samples { category, item, shop_of, shop_with_sale }
 
 const clearing_mug = "mug\u{1b}[2J"
 
@@ -114,6 +114,49 @@ test "a space at the end of a name can be seen" {
         1                        - mug
         2                        - 'mug '
        15         15        0  (everything)
+
+    """
+}
+
+test "a tab at the end of a name is quoted and replaced, but an apostrophe inside one is plain" {
+  expect Rollup.new([category("mug\t"), category("men's")], []).tree_text() == """
+    total  exclusive  overlap
+        0          0        0  'mug\u{fffd}'
+        0          0        0  men's
+        0          0        0  (everything)
+
+    """
+}
+
+test "an item and a category that have the same name are kept apart" {
+  totals = shop_of([item("mugs", 7, ["gifts", "kitchen"]), item("cup", 9, ["mugs"])]).totals()
+  expect totals.explain("store")?.map(repeat => (repeat.member, repeat.amount))
+    == [(:category("mugs"), 9), (:item("mugs"), 7)]
+  expect totals.tree_text() == """
+    total  exclusive  overlap
+       16         16       16  store
+       16          0        0    gifts
+        7                          - mugs
+        9          9        0      mugs
+        9                            - cup
+       16          0        0    kitchen
+        7                          - mugs (see under gifts)
+        9                          mugs (see under gifts)
+       16         16        0  (everything)
+
+    """
+}
+
+test "naming a parent twice is the same as naming it once" {
+  categories = [category("gifts", ["store", "store"]), category("store")]
+  totals = Rollup.new(categories, [item("candle", 120, ["gifts", "gifts"])])
+  expect totals.explain("store") is some([])
+  expect totals.tree_text() == """
+    total  exclusive  overlap
+      120        120        0  store
+      120        120        0    gifts
+      120                          - candle
+      120        120        0  (everything)
 
     """
 }

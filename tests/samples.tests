@@ -27,6 +27,18 @@ pub fn similar_names() -> List<Text> {
   ["mug", "mug ", " mug", "Mug", "mug\n", "", " ", "\u{e9}", "e\u{301}", "{long}1", "{long}2"]
 }
 
+// Returns these items in a store that has gifts and kitchen under it, and mugs under both of those.
+pub fn shop_of(items: List<Item>) -> Sample {
+  categories = [
+    category("store"),
+    category("gifts", ["store"]),
+    category("kitchen", ["store"]),
+    category("mugs", ["gifts", "kitchen"]),
+  ]
+
+  Sample { categories, items }
+}
+
 // The mugs are a shared branch, the apron is a shared item, and the garden is a plain tree.
 pub fn shop() -> Rollup {
   categories = [
