@@ -3,7 +3,7 @@
 
 pub module
 
-part choosing, comparing, display, listing, names, narrowing, repeats
+part choosing, comparing, listing, names, narrowing, repeats, tree, tree_text
 part proofs/comparing, proofs/narrowing, proofs/parts, proofs/repeats, proofs/tree
 
 import graph
