@@ -18,10 +18,31 @@ pub data Row {
 // How many levels of the display tree to show. A row's level is one more than its depth.
 pub type LevelCount = Int where it >= 0
 
+// The layout counts in levels alone, from 1 at the top level. `Rollup.row` turns one into a depth.
+type Level = Size where it >= 1
+
+// Which of a shared category's rows has what's under it.
+type Expansion =
+  | at_first_row
+  // The first of its rows on its highest level, which the map has for each category that's shown.
+  | at_highest_row(Map<Size, Int>)
+
+// What a layout shows, and where it expands a shared category.
+type Plan { with_items: Bool, levels: LevelCount?, expansion: Expansion }
+
+fn Plan.shows(self, level: Level) -> Bool { @levels is not some(last) or level <= last }
+
+fn Plan.can_expand(self, category: Size, level: Level) -> Bool {
+  match @expansion {
+    :at_first_row => true
+    :at_highest_row(highest) => highest.get(category) == level
+  }
+}
+
 type Node = category(Size) | item(Size)
 
 // Where a row goes.
-type Placement { node: Node, depth: Size, parent: Size? }
+type Placement { node: Node, level: Level, parent: Size? }
 
 // The rows' placements from top to bottom, and the position where each category is expanded.
 type Layout { placed: List<Placement>, expanded_at: Map<Size, Size> }
@@ -52,68 +73,67 @@ pub fn Rollup.tree(self, with_items: Bool = true, levels: LevelCount? = none) ->
     if row.member is :category(_) { points_to_highest(result, at) }
   }
 
-  var lowest = Map<Size, Int>(), layout = @lay_out(with_items, levels, lowest)
-  if levels is some(last) and @is_cut_short(layout, with_items, last) {
-    lowest = @highest_levels(last)
-    layout = @lay_out(with_items, levels, lowest)
+  var plan = Plan { with_items, levels, expansion: :at_first_row }, layout = @lay_out(plan)
+  if levels is some(last) and @is_cut_short(layout, plan) {
+    plan.expansion = :at_highest_row(@highest_levels(last))
+    layout = @lay_out(plan)
   }
 
-  proof @each_is_expanded(layout, with_items, levels, lowest)
+  proof @each_is_expanded(layout, plan)
   rows = @rows_of(layout)
-  proof @rows_are_true(rows, layout, with_items, levels, lowest)
-  proof @rows_are_complete(rows, layout, with_items, levels, lowest)
+  proof @rows_are_true(rows, layout, plan)
+  proof @rows_are_complete(rows, layout, plan)
   rows
 }
 
-// Walks down from the top, and expands each category at its first row that isn't below its level in
-// `lowest`. A category that has no level there is expanded at its first row.
-fn Rollup.lay_out(self, with_items: Bool, levels: LevelCount?, lowest: Map<Size, Int>) -> Layout {
+// Walks down from the top, and expands each category at the first row where the plan lets it.
+fn Rollup.lay_out(self, plan: Plan) -> Layout {
   claim never panics
-  claim @is_laid_out(result, with_items, levels, lowest)
+  claim @is_laid_out(result, plan)
 
   var placed = List<Placement>(), expanded_at = Map<Size, Size>(), waiting = List<Placement>()
-  @add_waiting(edit waiting, top, 0, none, with_items, levels)
+  @add_waiting(edit waiting, top, 1, none, plan)
 
   while waiting.pop() is some(next) {
-    invariant are_expansions(expanded_at, placed, lowest)
+    invariant are_expansions(expanded_at, placed, plan)
     invariant are_under_earlier(placed)
     invariant every each: Placement {
       placed.count_of(each) + waiting.count_of(each)
-        == Int(@is_due(placed, expanded_at, each, with_items, levels))
+        == Int(@is_due(placed, expanded_at, each, plan))
     }
 
     invariant every at, each in placed { stays_in_branch(placed, at, each) }
     invariant every each in waiting { stays_in_branch(placed, placed.size, each) }
     invariant every j in 0..waiting.size {
-      every i in 0..j { waiting[i].depth <= waiting[j].depth }
+      every i in 0..j { waiting[i].level <= waiting[j].level }
     }
 
-    prove @is_due(placed, expanded_at, next, with_items, levels)
+    prove @is_due(placed, expanded_at, next, plan)
     position = placed.size
     placed.push(next)
     :category(category) = next.node else continue
-    if expanded_at.has(category) { continue }
-    if lowest.get(category) is some(level) and next.depth >= level { continue }
+    if expanded_at.has(category) or not plan.can_expand(category, next.level) { continue }
 
     expanded_at[category] = position
-    @add_waiting(edit waiting, category, next.depth + 1, position, with_items, levels)
+    @add_waiting(edit waiting, category, next.level + 1, position, plan)
   }
 
   Layout { placed, expanded_at }
 }
 
 // Whether a category is expanded on the last level, though it has something to show under it.
-fn Rollup.is_cut_short(self, layout: Layout, with_items: Bool, last: LevelCount) -> Bool {
+fn Rollup.is_cut_short(self, layout: Layout, plan: Plan) -> Bool {
+  proved require are_under_earlier(layout.placed)
   proved require every category, at in layout.expanded_at {
     category < @hierarchy.names.size and at < layout.placed.size
   }
 
   claim never panics
-  claim result == not @has_room(layout, with_items, last)
+  claim result == not @has_room(layout, plan)
 
   layout.expanded_at.any((category, at) => {
-    has_items = with_items and not @hierarchy.items[category].is_empty()
-    layout.placed[at].depth + 1 >= last
+    has_items = plan.with_items and not @hierarchy.items[category].is_empty()
+    not plan.shows(layout.placed[at].level + 1)
       and (has_items or not @hierarchy.children[category].is_empty())
   })
 }
@@ -184,20 +204,19 @@ fn Rollup.add_waiting(
   self,
   edit waiting: List<Placement>,
   category: Size,
-  depth: Size,
+  level: Level,
   parent: Size?,
-  with_items: Bool,
-  levels: LevelCount?,
+  plan: Plan,
 ) {
   proved require category < @hierarchy.names.size
   claim never panics
   claim every each: Placement {
     waiting.count_of(each)
       == (old waiting).count_of(each) + Int(
-        each.depth == depth
+        each.level == level
           and each.parent == parent
-          and is_shown(depth, levels)
-          and @is_filed(each.node, category, with_items)
+          and is_shown(level, plan.levels)
+          and @is_filed(each.node, category, plan.with_items)
       )
   }
 
@@ -205,21 +224,21 @@ fn Rollup.add_waiting(
     if at < old waiting.size {
       each == (old waiting)[at]
     } else {
-      each.depth == depth and each.parent == parent
+      each.level == level and each.parent == parent
     }
   }
 
-  if levels is some(last) and depth >= last { return }
+  if not plan.shows(level) { return }
 
-  nodes = @nodes_under(category, with_items)
+  nodes = @nodes_under(category, plan.with_items)
   for at, node in reverse nodes {
     invariant every each: Placement {
       waiting.count_of(each)
         == (old waiting).count_of(each)
-          + Int(each.depth == depth and each.parent == parent and nodes[at..].has(each.node))
+          + Int(each.level == level and each.parent == parent and nodes[at..].has(each.node))
     }
 
-    waiting.push(Placement { node, depth, parent })
+    waiting.push(Placement { node, level, parent })
   }
 }
 
@@ -247,7 +266,7 @@ fn Rollup.row(self, placement: Placement, shown_at: Size?) -> Row {
       (Member.item(@hierarchy.item_names[number]), @hierarchy.shape.items[number].amount)
   }
 
-  Row { member, amount, depth: placement.depth, parent: placement.parent, shown_at }
+  Row { member, amount, depth: placement.level - 1, parent: placement.parent, shown_at }
 }
 
 // The claims are written in terms of these definitions, which are never compiled.
@@ -320,11 +339,6 @@ spec fn Rollup.has_every_filing(self, rows: [Row], with_items: Bool, levels: Lev
       @has_rows_under(rows, category, with_items)
     }
   }
-}
-
-spec fn is_shown(depth: Int, levels: LevelCount?) -> Bool {
-  last = levels else return true
-  depth + 1 <= last
 }
 
 // Whether each of a category's children, and its items if they're wanted, has a row under it.

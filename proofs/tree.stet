@@ -13,6 +13,11 @@ spec fn Rollup.is_filed(self, node: Node, category: Size, with_items: Bool) -> B
   }
 }
 
+spec fn is_shown(level: Int, levels: LevelCount?) -> Bool {
+  last = levels else return true
+  level <= last
+}
+
 // Whether a placement is on a level that's shown, and belongs at the top or under the row where a
 // category is expanded.
 spec fn Rollup.is_due(
@@ -20,80 +25,66 @@ spec fn Rollup.is_due(
   placed: [Placement],
   expanded_at: Map<Size, Size>,
   placement: Placement,
-  with_items: Bool,
-  levels: LevelCount?,
+  plan: Plan,
 ) -> Bool {
-  if not is_shown(placement.depth, levels) { return false }
+  if not is_shown(placement.level, plan.levels) { return false }
   at = placement.parent
-    else return placement.depth == 0 and @is_filed(placement.node, top, with_items)
+    else return placement.level == 1 and @is_filed(placement.node, top, plan.with_items)
   at < placed.size
     and placed[at].node is :category(category)
     and expanded_at.get(category) == at
-    and placement.depth == placed[at].depth + 1
-    and @is_filed(placement.node, category, with_items)
+    and placement.level == placed[at].level + 1
+    and @is_filed(placement.node, category, plan.with_items)
 }
 
-spec fn is_high_enough(category: Size, depth: Size, lowest: Map<Size, Int>) -> Bool {
-  level = lowest.get(category) else return true
-  depth + 1 <= level
+spec fn is_expandable(category: Size, level: Int, plan: Plan) -> Bool {
+  plan.expansion is not :at_highest_row(highest) or highest.get(category) == level
 }
 
-// Whether each category is expanded at its first placement that's high enough.
-spec fn are_expansions(
-  expanded_at: Map<Size, Size>,
-  placed: [Placement],
-  lowest: Map<Size, Int>,
-) -> Bool {
+// Whether each category is expanded at its first placement where the plan allows that.
+spec fn are_expansions(expanded_at: Map<Size, Size>, placed: [Placement], plan: Plan) -> Bool {
   (every category, at in expanded_at {
     at < placed.size
       and placed[at].node == :category(category)
-      and is_high_enough(category, placed[at].depth, lowest)
+      and is_expandable(category, placed[at].level, plan)
   })
     and every at, each in placed {
-      if each.node is :category(category) and is_high_enough(category, each.depth, lowest) {
+      if each.node is :category(category) and is_expandable(category, each.level, plan) {
         expanded_at.get(category) is some(first) and first <= at
       }
     }
 }
 
 spec fn are_under_earlier(placed: [Placement]) -> Bool {
-  every at, each in placed { each.depth <= at and (each.parent else -1) < at }
+  every at, each in placed { each.level <= at + 1 and (each.parent else -1) < at }
 }
 
 // Whether no placement between this one's parent and `position` is shallower than it is.
 spec fn stays_in_branch(placed: [Placement], position: Int, placement: Placement) -> Bool {
   at = placement.parent else return true
-  every between in at + 1..min(position, placed.size) { placed[between].depth >= placement.depth }
+  every between in at + 1..min(position, placed.size) { placed[between].level >= placement.level }
 }
 
 // Whether every placement that's due is there, once, and there are no others.
-spec fn Rollup.is_laid_out(
-  self,
-  layout: Layout,
-  with_items: Bool,
-  levels: LevelCount?,
-  lowest: Map<Size, Int>,
-) -> Bool {
+spec fn Rollup.is_laid_out(self, layout: Layout, plan: Plan) -> Bool {
   placed = layout.placed
-  are_expansions(layout.expanded_at, placed, lowest)
+  are_expansions(layout.expanded_at, placed, plan)
     and are_under_earlier(placed)
     and (every at, each in placed { stays_in_branch(placed, at, each) })
-    and (every each in placed {
-      @is_due(placed, layout.expanded_at, each, with_items, levels)
-    })
+    and (every each in placed { @is_due(placed, layout.expanded_at, each, plan) })
     and every each: Placement {
-      placed.count_of(each) == Int(@is_due(placed, layout.expanded_at, each, with_items, levels))
+      placed.count_of(each) == Int(@is_due(placed, layout.expanded_at, each, plan))
     }
 }
 
 // Whether the next level is shown below each expanded category that has anything under it.
-spec fn Rollup.has_room(self, layout: Layout, with_items: Bool, levels: LevelCount?) -> Bool {
+spec fn Rollup.has_room(self, layout: Layout, plan: Plan) -> Bool {
   every category, at in layout.expanded_at {
     category < @hierarchy.names.size
       and at < layout.placed.size
-      and (is_shown(layout.placed[at].depth + 1, levels)
+      and (is_shown(layout.placed[at].level + 1, plan.levels)
         or (@hierarchy.children[category].is_empty()
-          and (not with_items or @hierarchy.items[category].is_empty())))
+          and (not plan.with_items or @hierarchy.items[category].is_empty())))
   }
 }
 
@@ -112,16 +103,20 @@ spec fn Rollup.are_highest_levels(self, highest: Map<Size, Int>, last: Int) -> B
     }
 }
 
-// Whether the categories are expanded at their highest rows, or have room at their first.
-spec fn Rollup.is_well_chosen(
-  self,
-  layout: Layout,
-  with_items: Bool,
-  levels: LevelCount?,
-  lowest: Map<Size, Int>,
-) -> Bool {
-  if lowest.is_empty() { return @has_room(layout, with_items, levels) }
-  levels is some(last) and @are_highest_levels(lowest, last)
+// Whether a plan expands at these levels, and they really are the highest.
+spec fn Rollup.expands_highest(self, plan: Plan, highest: Map<Size, Int>) -> Bool {
+  plan.expansion is :at_highest_row(planned)
+    and identical(planned, highest)
+    and plan.levels is some(last)
+    and @are_highest_levels(highest, last)
+}
+
+// Whether the categories have room at their first rows, or are expanded at their highest.
+spec fn Rollup.is_well_chosen(self, layout: Layout, plan: Plan) -> Bool {
+  match plan.expansion {
+    :at_first_row => @has_room(layout, plan)
+    :at_highest_row(highest) => @expands_highest(plan, highest)
+  }
 }
 
 spec fn Rollup.has_each_expanded(self, layout: Layout) -> Bool {
@@ -135,7 +130,7 @@ spec fn Rollup.has_each_expanded(self, layout: Layout) -> Bool {
 
 spec fn Rollup.is_row_of(self, row: Row, placement: Placement) -> Bool {
   shape = @hierarchy.shape
-  row.depth == placement.depth and row.parent == placement.parent and match placement.node {
+  row.depth + 1 == placement.level and row.parent == placement.parent and match placement.node {
     :category(number) => number < @hierarchy.names.size
       and row.member == :category(@hierarchy.names[number])
       and row.amount == shape.total_of(shape.items, number)
@@ -208,34 +203,30 @@ proof fn Rollup.level_is_added(
 proof fn Rollup.none_is_higher(
   self,
   layout: Layout,
-  with_items: Bool,
-  last: LevelCount,
+  plan: Plan,
   highest: Map<Size, Int>,
   at: Size,
 ) {
   decreases at
-  require @is_laid_out(layout, with_items, last, highest), @are_highest_levels(highest, last)
+  require @is_laid_out(layout, plan), @expands_highest(plan, highest)
   require at < layout.placed.size
   claim if layout.placed[at].node is :category(category) {
-    highest.get(category) is some(level) and level <= layout.placed[at].depth + 1
+    highest.get(category) is some(level) and level <= layout.placed[at].level
   }
 
-  if layout.placed[at].parent is some(parent) {
-    @none_is_higher(layout, with_items, last, highest, parent)
-  }
+  if layout.placed[at].parent is some(parent) { @none_is_higher(layout, plan, highest, parent) }
 }
 
 // A category has a placement on its highest level, since one of its parents is expanded just above.
 proof fn Rollup.is_expanded_highest(
   self,
   layout: Layout,
-  with_items: Bool,
-  last: LevelCount,
+  plan: Plan,
   highest: Map<Size, Int>,
   category: Size,
 ) {
   decreases category
-  require @is_laid_out(layout, with_items, last, highest), @are_highest_levels(highest, last)
+  require @is_laid_out(layout, plan), @expands_highest(plan, highest)
   require highest.has(category)
   claim category == top or layout.expanded_at.has(category)
 
@@ -244,21 +235,21 @@ proof fn Rollup.is_expanded_highest(
   prove every parent in @hierarchy.shape.parents[category] {
     if highest.get(parent) == highest[category] - 1 { layout.expanded_at.has(category) }
   } by {
-    @is_expanded_highest(layout, with_items, last, highest, parent)
-    @is_placed(layout, with_items, last, highest, :category(category), parent)
+    @is_expanded_highest(layout, plan, highest, parent)
+    @is_placed(layout, plan, :category(category), parent)
   }
 }
 
-// How deep the rows under an expanded category are, or those at the top level.
-spec fn depth_under(layout: Layout, category: Size) -> Int {
-  if category == top { return 0 }
-  (layout.placed.get(layout.expanded_at.get(category) else 0)?.depth else 0) + 1
+// The level of the rows under an expanded category, or under the top.
+spec fn level_under(layout: Layout, category: Size) -> Int {
+  if category == top { return 1 }
+  (layout.placed.get(layout.expanded_at.get(category) else 0)?.level else 0) + 1
 }
 
 // Whether a category is the top or is expanded, and the level under it is shown.
 spec fn is_open(layout: Layout, category: Size, levels: LevelCount?) -> Bool {
   (category == top or layout.expanded_at.has(category))
-    and is_shown(depth_under(layout, category), levels)
+    and is_shown(level_under(layout, category), levels)
 }
 
 spec fn position_of(layout: Layout, category: Size) -> Size? {
@@ -266,74 +257,52 @@ spec fn position_of(layout: Layout, category: Size) -> Size? {
 }
 
 // What's filed in an expanded category is placed under it, if that level is shown.
-proof fn Rollup.is_placed(
-  self,
-  layout: Layout,
-  with_items: Bool,
-  levels: LevelCount?,
-  lowest: Map<Size, Int>,
-  node: Node,
-  category: Size,
-) {
-  require @is_laid_out(layout, with_items, levels, lowest)
-  require is_open(layout, category, levels), @is_filed(node, category, with_items)
+proof fn Rollup.is_placed(self, layout: Layout, plan: Plan, node: Node, category: Size) {
+  require @is_laid_out(layout, plan)
+  require is_open(layout, category, plan.levels), @is_filed(node, category, plan.with_items)
   claim any each in layout.placed {
     each.node == node
-      and each.depth == depth_under(layout, category)
+      and each.level == level_under(layout, category)
       and each.parent == position_of(layout, category)
   }
 
   if category == top {
-    prove layout.placed.count_of(Placement { node, depth: 0, parent: none }) == 1
+    prove layout.placed.count_of(Placement { node, level: 1, parent: none }) == 1
   } else {
     at = layout.expanded_at[category]
-    prove layout.placed.count_of(Placement { node, depth: layout.placed[at].depth + 1, parent: at })
+    prove layout.placed.count_of(Placement { node, level: layout.placed[at].level + 1, parent: at })
       == 1
   }
 }
 
-proof fn Rollup.each_is_expanded(
-  self,
-  layout: Layout,
-  with_items: Bool,
-  levels: LevelCount?,
-  lowest: Map<Size, Int>,
-) {
-  require @is_laid_out(layout, with_items, levels, lowest)
-  require @is_well_chosen(layout, with_items, levels, lowest)
+proof fn Rollup.each_is_expanded(self, layout: Layout, plan: Plan) {
+  require @is_laid_out(layout, plan)
+  require @is_well_chosen(layout, plan)
   claim @has_each_expanded(layout)
 
-  if not lowest.is_empty() and levels is some(last) {
+  if plan.expansion is :at_highest_row(highest) {
     prove every at, each in layout.placed {
       if each.node is :category(category) { layout.expanded_at.has(category) }
     } by {
-      if each.node is :category(number) {
-        @is_expanded_highest(layout, with_items, last, lowest, number)
-      }
+      @none_is_higher(layout, plan, highest, at)
+      if each.node is :category(number) { @is_expanded_highest(layout, plan, highest, number) }
     }
   }
 }
 
-proof fn Rollup.rows_are_true(
-  self,
-  rows: [Row],
-  layout: Layout,
-  with_items: Bool,
-  levels: LevelCount?,
-  lowest: Map<Size, Int>,
-) {
+proof fn Rollup.rows_are_true(self, rows: [Row], layout: Layout, plan: Plan) {
   spec placed = layout.placed
 
-  require @is_laid_out(layout, with_items, levels, lowest), @has_each_expanded(layout)
+  require @is_laid_out(layout, plan), @has_each_expanded(layout)
   require @are_rows_of(rows, layout), rows.size == placed.size
 
-  claim every at in 0..rows.size { @is_true_row(rows, at, with_items) }
+  claim every at in 0..rows.size { @is_true_row(rows, at, plan.with_items) }
   claim every at in 0..rows.size { is_shown_once(rows, at) }
-  claim every row in rows { is_shown(row.depth, levels) }
+  claim every row in rows { is_shown(row.depth + 1, plan.levels) }
   claim rows.all_distinct(row => (row.member, row.parent))
   claim every at, row in rows { is_inside_branch(rows[..at], row.depth, row.parent) }
   claim every at, row in rows {
-    if lowest.is_empty() or row.member is :item(_) { points_to_first(rows, at) }
+    if plan.expansion is :at_first_row or row.member is :item(_) { points_to_first(rows, at) }
   }
 
   prove every i, a in rows {
@@ -343,53 +312,46 @@ proof fn Rollup.rows_are_true(
   counted_once(placed)
 }
 
-proof fn Rollup.rows_are_complete(
-  self,
-  rows: [Row],
-  layout: Layout,
-  with_items: Bool,
-  levels: LevelCount?,
-  lowest: Map<Size, Int>,
-) {
+proof fn Rollup.rows_are_complete(self, rows: [Row], layout: Layout, plan: Plan) {
   spec shape = @hierarchy.shape
 
-  require @is_laid_out(layout, with_items, levels, lowest)
-  require @is_well_chosen(layout, with_items, levels, lowest)
+  require @is_laid_out(layout, plan)
+  require @is_well_chosen(layout, plan)
   require @are_rows_of(rows, layout), rows.size == layout.placed.size
 
-  claim @has_every_filing(rows, with_items, levels)
-  claim if lowest.is_empty() and is_shown(0, levels) {
-    @has_every_filing(rows, with_items, none)
+  claim @has_every_filing(rows, plan.with_items, plan.levels)
+  claim if plan.expansion is :at_first_row and is_shown(1, plan.levels) {
+    @has_every_filing(rows, plan.with_items, none)
   } else {
     every at, row in rows {
       if row.member is :category(_) { points_to_highest(rows, at) }
     }
   }
 
-  if not is_shown(0, levels) { return }
+  if not is_shown(1, plan.levels) { return }
 
-  if lowest.is_empty() {
+  if plan.expansion is :at_first_row {
     prove every category in 0..shape.parents.size {
-      @has_rows_under(rows, category, with_items)
+      @has_rows_under(rows, category, plan.with_items)
     } by {
-      @room_reaches_all(layout, with_items, levels, lowest, category)
-      if is_open(layout, category, levels) {
-        @place_is_filled(rows, layout, with_items, levels, lowest, category)
-      }
+      @room_reaches_all(layout, plan, category)
+      if is_open(layout, category, plan.levels) { @place_is_filled(rows, layout, plan, category) }
     }
-  } else if levels is some(last) {
+  } else if plan.expansion is :at_highest_row(highest) and plan.levels is some(last) {
     prove every category in 0..shape.parents.size {
-      if shape.is_reached_in(category, last - 1) { @has_rows_under(rows, category, with_items) }
+      if shape.is_reached_in(category, last - 1) {
+        @has_rows_under(rows, category, plan.with_items)
+      }
     } by {
-      @no_path_is_shorter(lowest, last, category, last - 1)
-      @is_expanded_highest(layout, with_items, last, lowest, category)
-      @place_is_filled(rows, layout, with_items, levels, lowest, category)
+      @no_path_is_shorter(highest, last, category, last - 1)
+      @is_expanded_highest(layout, plan, highest, category)
+      @place_is_filled(rows, layout, plan, category)
     }
 
     prove every at, row in rows {
       if row.member is :category(_) { points_to_highest(rows, at) }
     } by {
-      @none_is_higher(layout, with_items, last, lowest, at)
+      @none_is_higher(layout, plan, highest, at)
     }
   }
 }
@@ -418,40 +380,25 @@ proof fn Rollup.no_path_is_shorter(
 }
 
 // If there's room under each expanded category, then every one is expanded.
-proof fn Rollup.room_reaches_all(
-  self,
-  layout: Layout,
-  with_items: Bool,
-  levels: LevelCount?,
-  lowest: Map<Size, Int>,
-  category: Size,
-) {
+proof fn Rollup.room_reaches_all(self, layout: Layout, plan: Plan, category: Size) {
   decreases category
-  require @is_laid_out(layout, with_items, levels, lowest), lowest.is_empty()
-  require @has_room(layout, with_items, levels), is_shown(0, levels)
+  require @is_laid_out(layout, plan), plan.expansion is :at_first_row
+  require @has_room(layout, plan), is_shown(1, plan.levels)
   require category < @hierarchy.names.size
   claim category == top or layout.expanded_at.has(category)
 
   if category == top { return }
 
   parent = @hierarchy.shape.parents[category][0]
-  @room_reaches_all(layout, with_items, levels, lowest, parent)
-  @is_placed(layout, with_items, levels, lowest, :category(category), parent)
+  @room_reaches_all(layout, plan, parent)
+  @is_placed(layout, plan, :category(category), parent)
 }
 
 // All that's filed in an expanded category has a row under it, if that level is shown.
-proof fn Rollup.place_is_filled(
-  self,
-  rows: [Row],
-  layout: Layout,
-  with_items: Bool,
-  levels: LevelCount?,
-  lowest: Map<Size, Int>,
-  category: Size,
-) {
-  require @is_laid_out(layout, with_items, levels, lowest), is_open(layout, category, levels)
+proof fn Rollup.place_is_filled(self, rows: [Row], layout: Layout, plan: Plan, category: Size) {
+  require @is_laid_out(layout, plan), is_open(layout, category, plan.levels)
   require @are_rows_of(rows, layout), rows.size == layout.placed.size
-  claim @has_rows_under(rows, category, with_items)
+  claim @has_rows_under(rows, category, plan.with_items)
 
   prove @category_at(rows, position_of(layout, category)) == category
   prove every number, parents in @hierarchy.shape.parents {
@@ -459,14 +406,14 @@ proof fn Rollup.place_is_filled(
       @has_row(rows, :category(@hierarchy.names[number]), category)
     }
   } by {
-    @is_placed(layout, with_items, levels, lowest, :category(number), category)
+    @is_placed(layout, plan, :category(number), category)
   }
 
   prove every number, item in @hierarchy.shape.items {
-    if with_items and item.categories.has(category) {
+    if plan.with_items and item.categories.has(category) {
       @has_row(rows, :item(@hierarchy.item_names[number]), category)
     }
   } by {
-    @is_placed(layout, with_items, levels, lowest, :item(number), category)
+    @is_placed(layout, plan, :item(number), category)
   }
 }
