@@ -1,10 +1,12 @@
 import rollup { Item, Member, Rollup, Row }
 import unicode
 import ./model
-import ./samples { Sample, Sketch, category, chain, item, shop, small_world, wide_store }
+import ./samples {
+  Sample, Sketch, category, chain, item, shop_with_garden, small_world, wide_store,
+}
 
 test "the mugs are expanded under gifts, and pointed to from the kitchen" {
-  expect shop().tree(with_items: false) == [
+  expect shop_with_garden().totals().tree(with_items: false) == [
     Row { member: :category("store"), amount: 654_321, depth: 0, parent: none, shown_at: none },
     Row { member: :category("gifts"), amount: 54_020, depth: 1, parent: 0, shown_at: none },
     Row { member: :category("mugs"), amount: 50_000, depth: 2, parent: 1, shown_at: none },
@@ -131,7 +133,7 @@ fn text_of(sample: Sample, rows: [Row]) -> Text {
 }
 
 fn expect_model_agrees(sample: Sample) {
-  totals = Rollup.new(sample.categories, sample.items)
+  totals = sample.totals()
   rows = totals.tree()
   expected = whole_tree_of(sample, true)
   expect rows == expected
@@ -255,7 +257,7 @@ test "any number of levels has each filing within them, once" (sketch: Sketch, w
 }
 
 test "the text has each category's figures once, and says where to find a shared branch" {
-  expect shop().tree_text() == """
+  expect shop_with_garden().totals().tree_text() == """
       total  exclusive  overlap
     654,321    654,321   54,000  store
           1                        - gift card
@@ -276,7 +278,7 @@ test "the text has each category's figures once, and says where to find a shared
 }
 
 test "the text can leave out the items" {
-  expect shop().tree_text(with_items: false) == """
+  expect shop_with_garden().totals().tree_text(with_items: false) == """
       total  exclusive  overlap
     654,321    654,321   54,000  store
      54,020         20        0    gifts

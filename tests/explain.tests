@@ -2,7 +2,8 @@ import rollup { Item, Member, Repeat, Rollup }
 import sim
 import ./model
 import ./samples {
-  Sample, Sketch, category, chain, item, shop, shop_of, shop_with_sale, small_world, wide_store,
+  Sample, Sketch, category, chain, item, shop_with_garden, shop_of, shop_with_sale, small_world,
+  wide_store,
 }
 
 fn explanation(totals: Rollup, name: Str) -> List<Text> {
@@ -11,7 +12,7 @@ fn explanation(totals: Rollup, name: Str) -> List<Text> {
 }
 
 test "the store's overlap is the mugs and the apron, largest first" {
-  totals = shop()
+  totals = shop_with_garden().totals()
   expect explanation(totals, "store") == [
     "the category 'mugs' (50,000) is counted 2 times: through 'gifts', 'kitchen'",
     "the item 'apron' (4,000) is counted 2 times: through 'gifts', 'kitchen'",
@@ -27,9 +28,8 @@ test "an item that's filed directly and under a child is a repeat" {
 }
 
 test "a repeat's text names every child that it's counted through" {
-  sample = wide_store(7)
   aisles = List.filled_by(7, n => "'aisle {n}'").join(", ")
-  expect explanation(Rollup.new(sample.categories, sample.items), "store") == [
+  expect explanation(wide_store(7).totals(), "store") == [
     "the category 'mugs' (1,000) is counted 7 times: through {aisles}",
     "the item 'apron' (1) is counted 7 times: through {aisles}",
   ]
@@ -163,7 +163,7 @@ fn expect_explains(sample: Sample, name: Str?, repeats: [Repeat], children: [Tex
 }
 
 fn expect_model_agrees(sample: Sample) {
-  totals = Rollup.new(sample.categories, sample.items)
+  totals = sample.totals()
   for each in sample.categories {
     repeats = totals.explain(each.name) else panic("every category has an explanation")
     children = model.children_of(sample, each.name)
@@ -232,7 +232,7 @@ fn bytes_to_explain(width: Size, cancels_out: Bool) -> Int {
     }
   }
 
-  totals = Rollup.new(sample.categories, sample.items)
+  totals = sample.totals()
   sim.bytes_allocated(() => { _ = totals.explain("store") })
 }
 

@@ -1,11 +1,11 @@
 import rollup { Category, Figures, Item, Rollup }
 import ./model
 import ./samples {
-  Sample, Sketch, category, chain, item, shop, similar_names, small_world, wide_store,
+  Sample, Sketch, category, chain, item, shop_with_garden, similar_names, small_world, wide_store,
 }
 
 test "a product under both gifts and kitchen counts once in each, and once in the store" {
-  totals = shop()
+  totals = shop_with_garden().totals()
   expect totals.figures("gifts")?.total == 54_020
   expect totals.figures("kitchen")?.total == 54_300
   expect totals.figures("store")?.total == 654_321
@@ -13,14 +13,14 @@ test "a product under both gifts and kitchen counts once in each, and once in th
 }
 
 test "an exclusive total leaves out what can be reached another way" {
-  totals = shop()
+  totals = shop_with_garden().totals()
   expect totals.figures("gifts")?.exclusive == 20
   expect totals.figures("mugs")?.exclusive == 50_000
   expect totals.figures("store")?.exclusive == 654_321
 }
 
 test "the overlap is what adding up the children counts too often" {
-  totals = shop()
+  totals = shop_with_garden().totals()
   expect totals.figures("store")
     == Figures { total: 654_321, exclusive: 654_321, own: 1, children: 708_320, overlap: 54_000 }
   expect totals.figures("gifts")
@@ -40,7 +40,7 @@ test "the whole counts each item once, even one that's in no category" {
 }
 
 fn expect_model_agrees(sample: Sample) {
-  totals = Rollup.new(sample.categories, sample.items)
+  totals = sample.totals()
   for each in sample.categories {
     figures = totals.figures(each.name) else panic("every category has figures")
     expect figures.total == model.total(sample, each.name)
@@ -72,8 +72,7 @@ test "the figures are the model's for every hierarchy of five categories" {
 
 test "nothing is lost from any of its parents, however many it has" {
   width = each(6, 300)
-  sample = wide_store(width)
-  totals = Rollup.new(sample.categories, sample.items)
+  totals = wide_store(width).totals()
   for n in 0..width {
     expect totals.figures("aisle {n}")
       == Figures { total: 1001, exclusive: 0, own: 1, children: 1000, overlap: 0 }
@@ -163,7 +162,7 @@ test "huge amounts are exact, or else a lowest category that overflows is named"
   for edit each in sample.items { each.amount = each.amount % 4 * (Int.max_value() / 3) }
   too_large = sample.categories.map(each => each.name).filter(name => not figures_fit(sample, name))
 
-  _ = Rollup.new(sample.categories, sample.items) catch problem {
+  _ = sample.totals() catch problem {
     :overflow(named) = problem else panic("only an overflow can be wrong here")
     if named is some(name) {
       expect too_large.filter(each => model.is_within(sample, each, name)) == [name]

@@ -1,41 +1,21 @@
-import rollup { Member, Rollup, Row }
+import rollup { Item, Rollup, Row }
 import sim
-import ./samples { category, chain, item }
-
-// Its tree has four levels, or three without the items.
-fn small_shop() -> Rollup {
-  categories = [
-    category("store"),
-    category("gifts", ["store"]),
-    category("kitchen", ["store"]),
-    category("mugs", ["gifts", "kitchen"]),
-  ]
-
-  items = [
-    item("candle", 120, ["gifts"]),
-    item("pan", 450, ["kitchen"]),
-    item("apron", 80, ["gifts", "kitchen"]),
-    item("blue mug", 200, ["mugs"]),
-    item("voucher", 50, []),
-  ]
-
-  Rollup.new(categories, items)
-}
+import ./samples { category, chain, item, shop }
 
 fn amounts_in(rows: [Row]) -> List<(Text, Int)> {
   rows.map(row => (copy row.member.name(), row.amount))
 }
 
 test "one level has just the top-level items and categories" {
-  expect small_shop().tree(levels: 1) == [
+  expect shop().totals().tree(levels: 1) == [
     Row { member: :item("voucher"), amount: 50, depth: 0, parent: none, shown_at: none },
     Row { member: :category("store"), amount: 850, depth: 0, parent: none, shown_at: none },
   ]
 }
 
 test "with no levels, the text has just its heading and the whole" {
-  expect small_shop().tree(levels: 0).is_empty()
-  expect small_shop().tree_text(levels: 0) == """
+  expect shop().totals().tree(levels: 0).is_empty()
+  expect shop().totals().tree_text(levels: 0) == """
     total  exclusive  overlap
       900        900        0  (everything)
 
@@ -43,7 +23,7 @@ test "with no levels, the text has just its heading and the whole" {
 }
 
 test "a row's figures count what isn't shown" {
-  expect small_shop().tree_text(levels: 2) == """
+  expect shop().totals().tree_text(levels: 2) == """
     total  exclusive  overlap
        50                      - voucher
       850        850      280  store
@@ -55,9 +35,9 @@ test "a row's figures count what isn't shown" {
 }
 
 test "a few levels can leave out the items too" {
-  expect amounts_in(small_shop().tree(with_items: false, levels: 2))
+  expect amounts_in(shop().totals().tree(with_items: false, levels: 2))
     == [("store", 850), ("gifts", 400), ("kitchen", 730)]
-  expect small_shop().tree_text(with_items: false, levels: 2) == """
+  expect shop().totals().tree_text(with_items: false, levels: 2) == """
     total  exclusive  overlap
       850        850      280  store
       400        120        0    gifts
@@ -68,23 +48,23 @@ test "a few levels can leave out the items too" {
 }
 
 test "an item is one level below its category" {
-  shop = small_shop()
-  text = shop.tree_text(levels: 3)
-  expect text.lines() == shop.tree_text().lines().filter(line => not line.contains("blue mug"))
+  totals = shop().totals()
+  text = totals.tree_text(levels: 3)
+  expect text.lines() == totals.tree_text().lines().filter(line => not line.contains("blue mug"))
   expect text.lines().has("  200        200        0      mugs")
 }
 
 test "enough levels give the whole tree" {
-  shop = small_shop()
+  totals = shop().totals()
   levels = each(4, 1_000_000, Int.max_value())
-  expect shop.tree(levels: levels) == shop.tree()
-  expect shop.tree_text(levels: levels) == shop.tree_text()
-  expect shop.tree(with_items: false, levels: 3) == shop.tree(with_items: false)
-  expect shop.tree_text(with_items: false, levels: 3) == shop.tree_text(with_items: false)
+  expect totals.tree(levels: levels) == totals.tree()
+  expect totals.tree_text(levels: levels) == totals.tree_text()
+  expect totals.tree(with_items: false, levels: 3) == totals.tree(with_items: false)
+  expect totals.tree_text(with_items: false, levels: 3) == totals.tree_text(with_items: false)
 }
 
 test "a narrowed hierarchy can show a few levels" {
-  narrowed = small_shop().narrow(without: ["gifts"])
+  narrowed = shop().totals().narrow(without: ["gifts"])
   expect amounts_in(narrowed.tree(levels: 2))
     == [("voucher", 50), ("store", 450), ("gifts", 0), ("kitchen", 450)]
   expect narrowed.tree_text(levels: 2).lines().last() == "  500        500        0  (everything)"
@@ -111,8 +91,9 @@ test "a line that isn't shown doesn't widen a column" {
     """
 }
 
-// The whole tree has the mugs and the saucer at level 4, and points there from level 2.
-fn mugs_on_sale() -> Rollup {
+// The whole tree expands the mugs on level 4, and points there from level 2. It has five levels, or
+// four without the items.
+fn mugs_on_sale(more_items: List<Item> = []) -> Rollup {
   categories = [
     category("store"),
     category("sale"),
@@ -121,11 +102,13 @@ fn mugs_on_sale() -> Rollup {
     category("mugs", ["cups", "sale"]),
   ]
 
-  Rollup.new(categories, [item("blue mug", 200, ["mugs"]), item("saucer", 30, ["cups", "sale"])])
+  Rollup.new(categories, [item("blue mug", 200, ["mugs"])] + more_items)
 }
 
+fn saucer() -> Item { item("saucer", 30, ["cups", "sale"]) }
+
 test "what first appears below the last level is shown in full at its next place" {
-  expect mugs_on_sale().tree_text(levels: 3) == """
+  expect mugs_on_sale([saucer()]).tree_text(levels: 3) == """
     total  exclusive  overlap
       230          0        0  store
       230          0        0    gifts
@@ -140,7 +123,7 @@ test "what first appears below the last level is shown in full at its next place
 }
 
 test "a shared branch moves to its highest row, but a shared item stays at its first" {
-  expect mugs_on_sale().tree_text(levels: 4) == """
+  expect mugs_on_sale([saucer()]).tree_text(levels: 4) == """
     total  exclusive  overlap
       230          0        0  store
       230          0        0    gifts
@@ -156,22 +139,9 @@ test "a shared branch moves to its highest row, but a shared item stays at its f
     """
 }
 
-// The whole tree has five levels, or four without the blue mug.
-fn blue_mug_on_sale() -> Rollup {
-  categories = [
-    category("store"),
-    category("sale"),
-    category("gifts", ["store"]),
-    category("cups", ["gifts"]),
-    category("mugs", ["cups", "sale"]),
-  ]
-
-  Rollup.new(categories, [item("blue mug", 200, ["mugs"])])
-}
-
 test "one more level doesn't take a row away" {
-  shop = blue_mug_on_sale()
-  text = shop.tree_text(levels: 4)
+  totals = mugs_on_sale()
+  text = totals.tree_text(levels: 4)
   expect text == """
     total  exclusive  overlap
       200          0        0  store
@@ -184,15 +154,16 @@ test "one more level doesn't take a row away" {
       200        200      200  (everything)
 
     """
-  expect shop.tree_text(levels: 3).lines() == text.lines().filter(line => not line.contains("(see"))
+  expect totals.tree_text(levels: 3).lines()
+    == text.lines().filter(line => not line.contains("(see"))
 }
 
 test "if the whole tree fits, a shared branch stays at its first row" {
-  shop = blue_mug_on_sale()
-  expect shop.tree(levels: 5) == shop.tree()
-  expect shop.tree(with_items: false, levels: 4) == shop.tree(with_items: false)
-  expect shop.tree_text(levels: 5).contains("mugs (see under cups)")
-  expect shop.tree_text(with_items: false, levels: 4).contains("mugs (see under cups)")
+  totals = mugs_on_sale()
+  expect totals.tree(levels: 5) == totals.tree()
+  expect totals.tree(with_items: false, levels: 4) == totals.tree(with_items: false)
+  expect totals.tree_text(levels: 5).contains("mugs (see under cups)")
+  expect totals.tree_text(with_items: false, levels: 4).contains("mugs (see under cups)")
 }
 
 test "a shared branch with two highest rows is expanded at the first of them" {

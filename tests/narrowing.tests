@@ -8,8 +8,8 @@ import ./samples {
 const huge = 1 << 62
 
 test "narrowing keeps every category, and leaves the original as it was" {
-  shop = shop_with_sale().totals()
-  pans = shop.narrow(all_of: ["sale", "kitchen"], without: ["gifts"])
+  totals = shop_with_sale().totals()
+  pans = totals.narrow(all_of: ["sale", "kitchen"], without: ["gifts"])
   expect names_of(pans.list_whole()) == ["pan"]
   for name in ["store", "kitchen", "sale"] {
     expect pans.figures(name) is some(Figures { total: 450, exclusive: 0, .. })
@@ -20,7 +20,7 @@ test "narrowing keeps every category, and leaves the original as it was" {
   }
 
   expect pans.whole() is Figures { total: 450, children: 900, overlap: 450, .. }
-  expect shop.figures("store")?.total == 850
+  expect totals.figures("store")?.total == 850
 }
 
 test "a narrowed hierarchy can be explained, and narrowed again" {
@@ -33,17 +33,17 @@ test "a narrowed hierarchy can be explained, and narrowed again" {
 }
 
 test "no conditions keep every item, and conditions that clash keep none" {
-  shop = shop_with_sale().totals()
-  expect shop.narrow([], [], []).list_whole().size == 5
-  expect shop.narrow().tree() == shop.tree()
-  expect shop.narrow(all_of: ["gifts"], without: ["gifts"]).list_whole().is_empty()
+  totals = shop_with_sale().totals()
+  expect totals.narrow([], [], []).list_whole().size == 5
+  expect totals.narrow().tree() == totals.tree()
+  expect totals.narrow(all_of: ["gifts"], without: ["gifts"]).list_whole().is_empty()
 }
 
 test "the first unknown category is named, looking in any, then all, then without" {
-  shop = shop_with_sale().totals()
-  expect shop.narrow(["gifts"], ["Sale"], ["toys"]) fails :unknown_category("Sale")
-  expect shop.narrow(["gifts", "z", "a"], ["Sale"], ["toys"]) fails :unknown_category("z")
-  expect shop.narrow(all_of: ["gifts"], without: ["gifts", ""]) fails :unknown_category("")
+  totals = shop_with_sale().totals()
+  expect totals.narrow(["gifts"], ["Sale"], ["toys"]) fails :unknown_category("Sale")
+  expect totals.narrow(["gifts", "z", "a"], ["Sale"], ["toys"]) fails :unknown_category("z")
+  expect totals.narrow(all_of: ["gifts"], without: ["gifts", ""]) fails :unknown_category("")
 }
 
 test "narrowing is refused if a figure only fit because of an item that's left out" {

@@ -2,6 +2,10 @@
 import random
 import rollup { Category, Item, ListedItem, Rollup }
 
+pub data Sample { categories: List<Category>, items: List<Item> }
+
+pub fn Sample.totals(self) -> Rollup { Rollup.new(@categories, @items) }
+
 pub fn category(name: Str, parents: List<Text> = []) -> Category { Category { name, parents } }
 
 pub fn item(name: Str, amount: Int, categories: List<Text>) -> Item {
@@ -39,56 +43,48 @@ pub fn shop_of(items: List<Item>) -> Sample {
   Sample { categories, items }
 }
 
-// The mugs are a shared branch, the apron is a shared item, and the garden is a plain tree.
-pub fn shop() -> Rollup {
-  categories = [
-    category("store"),
-    category("gifts", ["store"]),
-    category("kitchen", ["store"]),
-    category("mugs", ["gifts", "kitchen"]),
-    category("garden", ["store"]),
-  ]
+// The mugs are a shared branch, the apron is a shared item, and the voucher is in no category. Its
+// tree has four levels, or three without the items.
+pub fn shop() -> Sample {
+  shop_of([
+    item("candle", 120, ["gifts"]),
+    item("pan", 450, ["kitchen"]),
+    item("apron", 80, ["gifts", "kitchen"]),
+    item("blue mug", 200, ["mugs"]),
+    item("voucher", 50, []),
+  ])
+}
 
-  items = [
+// Adds a sale at the top level beside the store, and files the pan and the blue mug there too.
+pub fn shop_with_sale() -> Sample {
+  var sample = shop()
+  sample.categories.insert(1, category("sale"))
+  for edit each in sample.items {
+    if each.name == "pan" or each.name == "blue mug" { each.categories.push("sale") }
+  }
+
+  sample
+}
+
+// The garden is a plain tree. Each item has a digit of its own, so a sum shows which items it has.
+pub fn shop_with_garden() -> Sample {
+  var sample = shop_of([
     item("gift card", 1, ["store"]),
     item("candle", 20, ["gifts"]),
     item("pan", 300, ["kitchen"]),
     item("apron", 4000, ["gifts", "kitchen"]),
     item("blue mug", 50_000, ["mugs"]),
     item("spade", 600_000, ["garden"]),
-  ]
+  ])
 
-  Rollup.new(categories, items)
-}
-
-// The sale is at the top level beside the store, and the voucher is in no category.
-pub fn shop_with_sale() -> Sample {
-  Sample {
-    categories: [
-      category("store"),
-      category("sale"),
-      category("gifts", ["store"]),
-      category("kitchen", ["store"]),
-      category("mugs", ["gifts", "kitchen"]),
-    ],
-    items: [
-      item("candle", 120, ["gifts"]),
-      item("pan", 450, ["kitchen", "sale"]),
-      item("apron", 80, ["gifts", "kitchen"]),
-      item("blue mug", 200, ["mugs", "sale"]),
-      item("voucher", 50, []),
-    ],
-  }
+  sample.categories.push(category("garden", ["store"]))
+  sample
 }
 
 pub fn names_of(items: [ListedItem]) -> List<Text> { items.map(each => each.name) }
 
 // What a test generates. Each pick chooses a parent from the categories that came earlier.
 pub data Sketch { parent_picks: List<List<u8>>, item_picks: List<(i32, List<u8>)>, seed: u8 }
-
-pub data Sample { categories: List<Category>, items: List<Item> }
-
-pub fn Sample.totals(self) -> Rollup { Rollup.new(@categories, @items) }
 
 // Returns a hierarchy with no loop, in shuffled order. The seed also limits how many parents
 // anything has, since plain branches would otherwise be rare.
