@@ -115,20 +115,17 @@ fn cells_of(sample: Sample, rows: [Row], position: Size) -> List<Text> {
   }
 
   if row.member is :item(_) { return [amount, "", "", label] }
-  exclusive = Int(model.exclusive(sample, name))
-  overlap = Int(model.overlap(sample, name))
-  [amount, exclusive.with_commas(), overlap.with_commas(), label]
+  figure_cells(model.figures(sample, name)) + [label]
+}
+
+fn figure_cells(figures: model.WideFigures) -> List<Text> {
+  [figures.total, figures.exclusive, figures.overlap].map(sum => Int(sum).with_commas())
 }
 
 fn text_of(sample: Sample, rows: [Row]) -> Text {
-  total = sample.items.sum(item => item.amount)
-  overlap = sample.items.filter(item => item.categories.is_empty()).sum(item => item.amount)
-    + model.top_level(sample).sum(name => Int(model.total(sample, name)))
-    - total
-
   var lines: List<List<Text>> = [["total", "exclusive", "overlap"]]
   for position in 0..rows.size { lines.push(cells_of(sample, rows, position)) }
-  lines.push([total.with_commas(), total.with_commas(), overlap.with_commas(), "(everything)"])
+  lines.push(figure_cells(model.whole(sample)) + ["(everything)"])
   unicode.format_table(lines, [:right, :right, :right, :left])
 }
 

@@ -1,5 +1,5 @@
 import rollup { Category, Figures, Item, Rollup }
-import ./model
+import ./model { WideFigures }
 import ./samples {
   Sample, Sketch, category, chain, item, shop_with_garden, similar_names, small_world, wide_store,
 }
@@ -43,25 +43,19 @@ fn expect_model_agrees(sample: Sample) {
   totals = sample.totals()
   for each in sample.categories {
     figures = totals.figures(each.name) else panic("every category has figures")
-    expect figures.total == model.total(sample, each.name)
-    expect figures.exclusive == model.exclusive(sample, each.name)
-    expect figures.own == model.own(sample, each.name)
-    expect figures.children == sum_of_totals(sample, model.children_of(sample, each.name))
-    expect figures.overlap == model.overlap(sample, each.name)
-    expect i128(figures.own) + figures.children - figures.overlap == figures.total
+    expect_figures_are(figures, model.figures(sample, each.name))
   }
 
-  whole = totals.whole()
-  expect whole.total == sum_of_amounts(sample.items) and whole.exclusive == whole.total
-  expect whole.own == sum_of_amounts(sample.items.filter(each => each.categories.is_empty()))
-  expect whole.children == sum_of_totals(sample, model.top_level(sample))
-  expect i128(whole.own) + whole.children - whole.overlap == whole.total
+  expect_figures_are(totals.whole(), model.whole(sample))
 }
 
-fn sum_of_amounts(items: [Item]) -> i128 { items.sum(each => i128(each.amount)) }
-
-fn sum_of_totals(sample: Sample, names: [Text]) -> i128 {
-  names.sum(name => model.total(sample, name))
+fn expect_figures_are(figures: Figures, expected: WideFigures) {
+  expect figures.total == expected.total
+  expect figures.exclusive == expected.exclusive
+  expect figures.own == expected.own
+  expect figures.children == expected.children
+  expect figures.overlap == expected.overlap
+  expect i128(figures.own) + figures.children - figures.overlap == figures.total
 }
 
 test "the figures are the model's" (sketch: Sketch) { expect_model_agrees(sketch.sample()) }
@@ -134,40 +128,34 @@ test "an overflow names its category, wherever that is" {
   expect Rollup.new(chain(8), items) fails :overflow(some(name))
 }
 
-fn model_figures(sample: Sample, name: Str) -> List<(Text, i128)> {
-  [
-    ("total", model.total(sample, name)),
-    ("exclusive", model.exclusive(sample, name)),
-    ("own", model.own(sample, name)),
-    ("children", sum_of_totals(sample, model.children_of(sample, name))),
-    ("overlap", model.overlap(sample, name)),
+// Returns the names of the figures that don't fit in an Int.
+fn overflowing(figures: WideFigures) -> List<Text> {
+  named: List<(Text, i128)> = [
+    ("total", figures.total),
+    ("exclusive", figures.exclusive),
+    ("own", figures.own),
+    ("children", figures.children),
+    ("overlap", figures.overlap),
   ]
+
+  named.filter(((_, sum)) => Int.of(sum) is none).map(((name, _)) => name)
 }
 
-fn figures_fit(sample: Sample, name: Str) -> Bool {
-  all_fit(model_figures(sample, name).map(((_, sum)) => sum))
-}
-
-fn whole_fits(sample: Sample) -> Bool {
-  total = sum_of_amounts(sample.items)
-  own = sum_of_amounts(sample.items.filter(each => each.categories.is_empty()))
-  children = sum_of_totals(sample, model.top_level(sample))
-  all_fit([total, own, children, own + children - total])
-}
-
-fn all_fit(sums: [i128]) -> Bool { sums.all(sum => Int.of(sum) is not none) }
+fn all_fit(figures: WideFigures) -> Bool { overflowing(figures).is_empty() }
 
 test "huge amounts are exact, or else a lowest category that overflows is named" (sketch: Sketch) {
   var sample = sketch.sample()
   for edit each in sample.items { each.amount = each.amount % 4 * (Int.max_value() / 3) }
-  too_large = sample.categories.map(each => each.name).filter(name => not figures_fit(sample, name))
+  too_large = sample.categories
+    .map(each => each.name)
+    .filter(name => not all_fit(model.figures(sample, name)))
 
   _ = sample.totals() catch problem {
     :overflow(named) = problem else panic("only an overflow can be wrong here")
     if named is some(name) {
       expect too_large.filter(each => model.is_within(sample, each, name)) == [name]
     } else {
-      expect too_large.is_empty() and not whole_fits(sample)
+      expect too_large.is_empty() and not all_fit(model.whole(sample))
     }
 
     return
@@ -187,11 +175,9 @@ test "an overflow's message mentions every figure that doesn't fit" {
   items = places.map(place => item(place.join(" "), each(-1, 0, 1) * Int.max_value(), place))
   sample = Sample { categories, items }
 
-  _ = Rollup.new(categories, items) catch problem {
+  _ = sample.totals() catch problem {
     :overflow(some(name)) = problem else return
-    for (figure, sum) in model_figures(sample, name) {
-      expect Int.of(sum) is not none or "{problem}".contains(figure)
-    }
+    for figure in overflowing(model.figures(sample, name)) { expect "{problem}".contains(figure) }
 
     return
   }

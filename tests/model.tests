@@ -64,6 +64,33 @@ pub fn overlap(sample: Sample, name: Str) -> i128 {
   })
 }
 
+pub data WideFigures { total: i128, exclusive: i128, own: i128, children: i128, overlap: i128 }
+
+pub fn figures(sample: Sample, name: Str) -> WideFigures {
+  WideFigures {
+    total: total(sample, name),
+    exclusive: exclusive(sample, name),
+    own: own(sample, name),
+    children: sum_of_totals(sample, children_of(sample, name)),
+    overlap: overlap(sample, name),
+  }
+}
+
+pub fn whole(sample: Sample) -> WideFigures {
+  everything = amount_of(sample.items)
+  unfiled = amount_of(sample.items.filter(item => item.categories.is_empty()))
+  children = sum_of_totals(sample, top_level(sample))
+  WideFigures {
+    total: everything,
+    exclusive: everything,
+    own: unfiled,
+    children,
+    overlap: unfiled + children - everything,
+  }
+}
+
+fn sum_of_totals(sample: Sample, names: [Text]) -> i128 { names.sum(name => total(sample, name)) }
+
 // The items that couldn't be reached from the top any more, if all these categories were closed
 // off.
 pub fn items_only_under(sample: Sample, names: [Text]) -> List<Item> {
@@ -96,7 +123,7 @@ pub fn comparison(sample: Sample, names: [Text]) -> Comparison? {
     parts.insert(ahead, Part { categories, items: listed(items), amount })
   }
 
-  sum = chosen.sum(name => total(sample, name))
+  sum = sum_of_totals(sample, chosen)
   Comparison {
     total: try Int.of(amount_of(counted)),
     exclusive: try Int.of(amount_of(items_only_under(sample, chosen))),
