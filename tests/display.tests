@@ -1,4 +1,4 @@
-import rollup { Item, Member, Rollup, Row }
+import rollup { Member, Rollup, Row }
 import unicode
 import ./model
 import ./samples {
@@ -21,133 +21,26 @@ test "a tree can be empty, or very deep" {
   expect Rollup.new(chain(50_000), []).tree().last()?.depth == 49_999
 }
 
-// The model of the whole tree: each member is shown in full at its first row.
-fn whole_tree_of(sample: Sample, with_items: Bool) -> List<Row> {
-  rows_of(sample, with_items, sample.categories.size + 1, Map())
-}
-
-// The model of a few levels. If the whole tree has more, each category is expanded at its highest.
-fn levels_of(sample: Sample, with_items: Bool, levels: Size) -> List<Row> {
-  whole_tree = whole_tree_of(sample, with_items)
-  if whole_tree.all(row => row.depth < levels) { return whole_tree }
-
-  var depths = Map<Member, Size>(), on_level = top_members(sample, false)
-  for depth in 0..levels {
-    for member in on_level { _ = depths.get_or_insert(member, depth) }
-    on_level = Set.of(on_level.flat_map(member => members_under(sample, member, false))).keys()
-  }
-
-  rows_of(sample, with_items, levels, depths)
-}
-
-// A member is shown in full at its first row, or if it's in `depths`, its first at that depth.
-fn rows_of(sample: Sample, with_items: Bool, levels: Size, depths: Map<Member, Size>) -> List<Row> {
-  var rows = List<Row>()
-  add_rows(edit rows, sample, none, 0, with_items, levels, depths)
-  for at in 0..rows.size {
-    in_full = row_in_full(rows, rows[at].member, depths) else panic("it has a row at its depth")
-    if in_full != at { rows[at].shown_at = in_full }
-  }
-
-  rows
-}
-
-fn row_in_full(rows: [Row], member: Member, depths: Map<Member, Size>) -> Size? {
-  rows.find_where(row => row.member == member and row.depth == (depths.get(member) else row.depth))
-}
-
-fn add_rows(
-  edit rows: List<Row>,
-  sample: Sample,
-  parent: Size?,
-  depth: Size,
-  with_items: Bool,
-  levels: Size,
-  depths: Map<Member, Size>,
-) {
-  if depth + 1 > levels { return }
-
-  members = if parent is some(at) {
-    members_under(sample, rows[at].member, with_items)
-  } else {
-    top_members(sample, with_items)
-  }
-
-  for member in members {
-    rows.push(Row { member, amount: amount_of(sample, member), depth, parent, shown_at: none })
-    if row_in_full(rows, member, depths) == rows.size - 1 {
-      add_rows(edit rows, sample, rows.size - 1, depth + 1, with_items, levels, depths)
-    }
-  }
-}
-
-fn top_members(sample: Sample, with_items: Bool) -> List<Member> {
-  unfiled = sample.items.filter(item => with_items and item.categories.is_empty())
-  members_of(unfiled, model.top_level(sample))
-}
-
-fn members_under(sample: Sample, member: Member, with_items: Bool) -> List<Member> {
-  :category(name) = member else return []
-  items = sample.items.filter(item => with_items and item.categories.has(name))
-  members_of(items, model.children_of(sample, name))
-}
-
-fn members_of(items: [Item], categories: [Text]) -> List<Member> {
-  items.map(item => Member.item(item.name)) + categories.map(name => Member.category(name))
-}
-
-fn amount_of(sample: Sample, member: Member) -> Int {
-  match member {
-    :category(name) => Int(model.total(sample, name))
-    :item(name) => sample.items.filter(item => item.name == name).sum(item => item.amount)
-  }
-}
-
-// The cells of a row's line of text.
-fn cells_of(sample: Sample, rows: [Row], position: Size) -> List<Text> {
-  row = rows[position]
-  name = row.member.name()
-  label = "  ".repeat(row.depth) + (if row.member is :item(_) { "- " } else { "" }) + name
-  amount = row.amount.with_commas()
-  if row.shown_at is some(in_full) {
-    parent = rows[in_full].parent else panic("only what has parents can appear twice")
-    return [amount, "", "", "{label} (see under {rows[parent].member.name()})"]
-  }
-
-  if row.member is :item(_) { return [amount, "", "", label] }
-  figure_cells(model.figures(sample, name)) + [label]
-}
-
-fn figure_cells(figures: model.WideFigures) -> List<Text> {
-  [figures.total, figures.exclusive, figures.overlap].map(sum => Int(sum).with_commas())
-}
-
-fn text_of(sample: Sample, rows: [Row]) -> Text {
-  var lines: List<List<Text>> = [["total", "exclusive", "overlap"]]
-  for position in 0..rows.size { lines.push(cells_of(sample, rows, position)) }
-  lines.push(figure_cells(model.whole(sample)) + ["(everything)"])
-  unicode.format_table(lines, [:right, :right, :right, :left])
-}
-
 fn expect_model_agrees(sample: Sample) {
   totals = sample.totals()
   rows = totals.tree()
-  expected = whole_tree_of(sample, true)
+  expected = model.whole_tree_of(sample, true)
   expect rows == expected
-  expect totals.tree_text() == text_of(sample, expected)
+  expect totals.tree_text() == model.text_of(sample, expected)
 
   // Nothing is left out, and nothing is shown in full twice.
   in_full = rows.filter(row => row.shown_at is none).map(row => row.member)
-  everything = members_of(sample.items, sample.categories.map(each => each.name))
+  everything = sample.items.map(each => Member.item(each.name))
+    + sample.categories.map(each => Member.category(each.name))
   expect in_full.size == everything.size and everything.all(member => in_full.has(member))
 
   outline = totals.tree(with_items: false)
   expect outline.map(row => (row.member, row.depth))
     == rows.filter(row => row.member is :category(_)).map(row => (row.member, row.depth))
 
-  expected_outline = whole_tree_of(sample, false)
+  expected_outline = model.whole_tree_of(sample, false)
   expect outline == expected_outline
-  expect totals.tree_text(with_items: false) == text_of(sample, expected_outline)
+  expect totals.tree_text(with_items: false) == model.text_of(sample, expected_outline)
 }
 
 test "the tree and its text are the model's" (sketch: Sketch) {
@@ -171,9 +64,9 @@ fn expect_levels_agree(sample: Sample, with_items: Bool) {
 
   for levels in 0..=level_count + 1 {
     rows = totals.tree(with_items, levels)
-    expected = levels_of(sample, with_items, levels)
+    expected = model.levels_of(sample, with_items, levels)
     expect rows == expected
-    expect totals.tree_text(with_items, levels) == text_of(sample, expected)
+    expect totals.tree_text(with_items, levels) == model.text_of(sample, expected)
 
     // Whatever the model says, the whole tree's rows on these levels are all there, and no lower.
     places = places_in(rows)
@@ -214,30 +107,12 @@ test "any number of levels gives the model's rows and text for every hierarchy o
   }
 }
 
-// Follows every path down from the top, and knows nothing of where a branch is expanded.
-fn filings_within(sample: Sample, with_items: Bool, levels: Size) -> Set<(Member, Member?)> {
-  var filings = Set<(Member, Member?)>()
-  var on_level = top_members(sample, with_items).map(member => filing(member, none))
-  for _ in 0..levels {
-    filings.extend(on_level)
-    on_level = Set.of(on_level.map(each => each.0))
-      .keys()
-      .flat_map(
-        above => members_under(sample, above, with_items).map(member => filing(member, above))
-      )
-  }
-
-  filings
-}
-
-fn filing(member: Member, under: Member?) -> (Member, Member?) { (member, under) }
-
 fn expect_nothing_is_lost(sample: Sample, with_items: Bool) {
   totals = sample.totals()
   for levels in 0..=sample.categories.size + 1 {
     rows = totals.tree(with_items, levels)
-    filings = places_in(rows).map(place => filing(place.member, place.under))
-    expected = filings_within(sample, with_items, levels)
+    filings = places_in(rows).map(place => (place.member, place.under))
+    expected = model.filings_within(sample, with_items, levels)
     expect Set.of(filings) == expected and filings.size == expected.size
 
     // Each member is shown in full once. Its other rows point there, and have nothing under them.

@@ -121,42 +121,10 @@ fn expect_true(sample: Sample, repeat: Repeat, children: [Text]) {
   expect repeat.times() >= 2
 }
 
-// The model: what's counted more than once under `name`, or the whole if that's none. It leaves out
-// what has no amount, and what belongs to one lower category alone, unless that has too much for an
-// Int. The sample must have nothing outside `name`.
-fn repeated_members(sample: Sample, name: Str?, children: [Text]) -> Set<Member> {
-  branches = children.map(child => model.reached(sample, [child]))
-  open_without_each = model.reached(sample, children).map(each => model.open_without(sample, each))
-  var members = Set<Member>()
-  for each in sample.categories {
-    if branches.count(branch => branch.has(each.name)) > 1
-        and model.exclusive(sample, each.name) != 0
-        and open_without_each.all(open => each.parents.any(parent => open.has(parent))) {
-      if Int.of(model.exclusive(sample, each.name)) is not none {
-        members.add(:category(each.name))
-      } else {
-        singles = model.items_only_under(sample, [each.name]).filter(single => single.amount != 0)
-        members.extend(singles.map(single => Member.item(single.name)))
-      }
-    }
-  }
-
-  for each in sample.items {
-    times = Int(each.categories.any(parent => parent == name))
-      + branches.count(branch => each.categories.any(parent => branch.has(parent)))
-    if times > 1
-        and each.amount != 0
-        and open_without_each.all(open => each.categories.any(parent => open.has(parent))) {
-      members.add(:item(each.name))
-    }
-  }
-
-  members
-}
-
 fn expect_explains(sample: Sample, name: Str?, repeats: [Repeat], children: [Text], overlap: i128) {
   for repeat in repeats { expect_true(sample, repeat, children) }
-  expect Set.of(repeats.map(repeat => repeat.member)) == repeated_members(sample, name, children)
+  expect Set.of(repeats.map(repeat => repeat.member))
+    == model.repeated_members(sample, name, children)
   expect repeats.sum(repeat => repeat.excess()) == overlap
   expect Set<Member>.of(repeats.map(repeat => repeat.member)).size == repeats.size
   expect repeats.map(repeat => -repeat.excess().abs()).is_sorted()

@@ -1,6 +1,7 @@
-// A slow, plain version of the rules, which works on names and calls nothing of the package's.
-// Its sums are wider than an amount, so it knows the figures that the package has to refuse.
-import rollup { Category, Comparison, Item, ListedItem, Part }
+// A slow, plain version of the rules for every call, which works on names and leaves no calculation
+// to the package. Its sums are wider than an amount, so it knows the figures that must be refused.
+import rollup { Category, Comparison, Item, ListedItem, Member, Part, Row }
+import unicode
 import ./samples { Sample }
 
 // Returns the categories that can be reached by going down from `starts`, but not into `avoided`.
@@ -168,3 +169,169 @@ pub fn cut_down_to(sample: Sample, name: Str) -> Sample {
       .map(item => Item { ..item, categories: item.categories.filter(each => kept.has(each)) }),
   }
 }
+
+// Returns what's counted more than once under `name`, or the whole if that's none. It leaves out
+// what has no amount, and what belongs to one lower category alone, unless that has too much for an
+// Int. The sample must have nothing outside `name`.
+pub fn repeated_members(sample: Sample, name: Str?, children: [Text]) -> Set<Member> {
+  branches = children.map(child => reached(sample, [child]))
+  open_without_each = reached(sample, children).map(each => open_without(sample, each))
+  var members = Set<Member>()
+  for each in sample.categories {
+    if branches.count(branch => branch.has(each.name)) > 1
+        and exclusive(sample, each.name) != 0
+        and open_without_each.all(open => each.parents.any(parent => open.has(parent))) {
+      if Int.of(exclusive(sample, each.name)) is not none {
+        members.add(:category(each.name))
+      } else {
+        singles = items_only_under(sample, [each.name]).filter(single => single.amount != 0)
+        members.extend(singles.map(single => Member.item(single.name)))
+      }
+    }
+  }
+
+  for each in sample.items {
+    times = Int(each.categories.any(parent => parent == name))
+      + branches.count(branch => each.categories.any(parent => branch.has(parent)))
+    if times > 1
+        and each.amount != 0
+        and open_without_each.all(open => each.categories.any(parent => open.has(parent))) {
+      members.add(:item(each.name))
+    }
+  }
+
+  members
+}
+
+// In the whole tree, each member is shown in full at its first row.
+pub fn whole_tree_of(sample: Sample, with_items: Bool) -> List<Row> {
+  rows_of(sample, with_items, sample.categories.size + 1, Map())
+}
+
+// If the whole tree has more levels than these, each category is expanded at its highest row.
+pub fn levels_of(sample: Sample, with_items: Bool, levels: Size) -> List<Row> {
+  whole_tree = whole_tree_of(sample, with_items)
+  if whole_tree.all(row => row.depth < levels) { return whole_tree }
+
+  var depths = Map<Member, Size>(), on_level = top_members(sample, false)
+  for depth in 0..levels {
+    for member in on_level { _ = depths.get_or_insert(member, depth) }
+    on_level = Set.of(on_level.flat_map(member => members_under(sample, member, false))).keys()
+  }
+
+  rows_of(sample, with_items, levels, depths)
+}
+
+// A member is shown in full at its first row, or if it's in `depths`, its first at that depth.
+fn rows_of(sample: Sample, with_items: Bool, levels: Size, depths: Map<Member, Size>) -> List<Row> {
+  var rows = List<Row>()
+  add_rows(edit rows, sample, none, 0, with_items, levels, depths)
+  for at in 0..rows.size {
+    in_full = row_in_full(rows, rows[at].member, depths) else panic("it has a row at its depth")
+    if in_full != at { rows[at].shown_at = in_full }
+  }
+
+  rows
+}
+
+fn row_in_full(rows: [Row], member: Member, depths: Map<Member, Size>) -> Size? {
+  rows.find_where(row => row.member == member and row.depth == (depths.get(member) else row.depth))
+}
+
+fn add_rows(
+  edit rows: List<Row>,
+  sample: Sample,
+  parent: Size?,
+  depth: Size,
+  with_items: Bool,
+  levels: Size,
+  depths: Map<Member, Size>,
+) {
+  if depth + 1 > levels { return }
+
+  members = if parent is some(at) {
+    members_under(sample, rows[at].member, with_items)
+  } else {
+    top_members(sample, with_items)
+  }
+
+  for member in members {
+    rows.push(Row {
+      member,
+      amount: amount_of_member(sample, member),
+      depth,
+      parent,
+      shown_at: none,
+    })
+
+    if row_in_full(rows, member, depths) == rows.size - 1 {
+      add_rows(edit rows, sample, rows.size - 1, depth + 1, with_items, levels, depths)
+    }
+  }
+}
+
+fn top_members(sample: Sample, with_items: Bool) -> List<Member> {
+  unfiled = sample.items.filter(item => with_items and item.categories.is_empty())
+  members_of(unfiled, top_level(sample))
+}
+
+fn members_under(sample: Sample, member: Member, with_items: Bool) -> List<Member> {
+  :category(name) = member else return []
+  items = sample.items.filter(item => with_items and item.categories.has(name))
+  members_of(items, children_of(sample, name))
+}
+
+fn members_of(items: [Item], categories: [Text]) -> List<Member> {
+  items.map(item => Member.item(item.name)) + categories.map(name => Member.category(name))
+}
+
+fn amount_of_member(sample: Sample, member: Member) -> Int {
+  match member {
+    :category(name) => Int(total(sample, name))
+    :item(name) => sample.items.filter(item => item.name == name).sum(item => item.amount)
+  }
+}
+
+// The cells of a row's line of text.
+fn cells_of(sample: Sample, rows: [Row], position: Size) -> List<Text> {
+  row = rows[position]
+  name = row.member.name()
+  label = "  ".repeat(row.depth) + (if row.member is :item(_) { "- " } else { "" }) + name
+  amount = row.amount.with_commas()
+  if row.shown_at is some(in_full) {
+    parent = rows[in_full].parent else panic("only what has parents can appear twice")
+    return [amount, "", "", "{label} (see under {rows[parent].member.name()})"]
+  }
+
+  if row.member is :item(_) { return [amount, "", "", label] }
+  figure_cells(figures(sample, name)) + [label]
+}
+
+fn figure_cells(figures: WideFigures) -> List<Text> {
+  [figures.total, figures.exclusive, figures.overlap].map(sum => Int(sum).with_commas())
+}
+
+pub fn text_of(sample: Sample, rows: [Row]) -> Text {
+  var lines: List<List<Text>> = [["total", "exclusive", "overlap"]]
+  for position in 0..rows.size { lines.push(cells_of(sample, rows, position)) }
+  lines.push(figure_cells(whole(sample)) + ["(everything)"])
+  unicode.format_table(lines, [:right, :right, :right, :left])
+}
+
+// Follows every path down from the top, and knows nothing of where a branch is expanded.
+pub fn filings_within(sample: Sample, with_items: Bool, levels: Size) -> Set<(Member, Member?)> {
+  var filings = Set<(Member, Member?)>()
+  var on_level = top_members(sample, with_items).map(member => filing(member, none))
+  for _ in 0..levels {
+    filings.extend(on_level)
+    on_level = Set.of(on_level.map(each => each.0))
+      .keys()
+      .flat_map(
+        above => members_under(sample, above, with_items).map(member => filing(member, above))
+      )
+  }
+
+  filings
+}
+
+fn filing(member: Member, under: Member?) -> (Member, Member?) { (member, under) }
