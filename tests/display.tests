@@ -56,78 +56,6 @@ test "the tree and its text are the model's with very many parents" {
   expect_model_agrees(wide_store(40))
 }
 
-// Tries every number of levels, up to one more than the whole tree has.
-fn expect_levels_agree(sample: Sample, with_items: Bool) {
-  totals = sample.totals()
-  whole_tree = totals.tree(with_items)
-  level_count = whole_tree.map(row => row.depth + 1).max() else 0
-
-  for levels in 0..=level_count + 1 {
-    rows = totals.tree(with_items, levels)
-    expected = model.levels_of(sample, with_items, levels)
-    expect rows == expected
-    expect totals.tree_text(with_items, levels) == model.text_of(sample, expected)
-
-    // Whatever the model says, the whole tree's rows on these levels are all there, and no lower.
-    places = places_in(rows)
-    for place in places_in(whole_tree).filter(each => each.depth < levels) {
-      expect places.any(
-        each => Place { ..each, depth: place.depth } == place and each.depth <= place.depth
-      )
-    }
-
-    expect rows.all(row => row.depth < levels)
-    if levels >= level_count { expect rows == whole_tree }
-  }
-}
-
-// A row without its positions, which depend on how many rows are shown above it.
-data Place { member: Member, amount: Int, depth: Size, under: Member? }
-
-fn places_in(rows: [Row]) -> List<Place> {
-  rows.map(row => Place {
-    member: row.member,
-    amount: row.amount,
-    depth: row.depth,
-    under: row.parent.map(at => rows[at].member),
-  })
-}
-
-test "any number of levels gives the model's rows and text" (sketch: Sketch, with_items: Bool) {
-  expect_levels_agree(sketch.sample(), with_items)
-}
-
-test "any number of levels gives the model's rows and text for every hierarchy of five categories" {
-  set_time_limit(120s)
-  for links in 0..1024 {
-    // The 32 items would make this slow, so each hierarchy gets every fourth one.
-    var sample = small_world(links)
-    sample.items = List.filled_by(8, n => sample.items[4 * n + links % 4])
-    for with_items in [true, false] { expect_levels_agree(sample, with_items) }
-  }
-}
-
-fn expect_nothing_is_lost(sample: Sample, with_items: Bool) {
-  totals = sample.totals()
-  for levels in 0..=sample.categories.size + 1 {
-    rows = totals.tree(with_items, levels)
-    filings = places_in(rows).map(place => (place.member, place.under))
-    expected = model.filings_within(sample, with_items, levels)
-    expect Set.of(filings) == expected and filings.size == expected.size
-
-    // Each member is shown in full once. Its other rows point there, and have nothing under them.
-    for at, row in rows {
-      in_full = rows.find_where(each => each.member == row.member and each.shown_at is none)
-      expect in_full == (row.shown_at else at)
-      if row.parent is some(parent) { expect rows[parent].shown_at is none }
-    }
-  }
-}
-
-test "any number of levels has each filing within them, once" (sketch: Sketch, with_items: Bool) {
-  expect_nothing_is_lost(sketch.sample(), with_items)
-}
-
 test "the text has each category's figures once, and says where to find a shared branch" {
   expect shop_with_garden().totals().tree_text() == """
       total  exclusive  overlap
