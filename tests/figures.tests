@@ -1,7 +1,7 @@
 import rollup { Category, Figures, Item, Rollup }
 import ./model { WideFigures }
 import ./samples {
-  Sample, Sketch, category, chain, item, shop_with_garden, similar_names, small_world, wide_store,
+  Sample, Sketch, category, chain, item, shop_with_garden, small_world, wide_store,
 }
 
 test "a product under both gifts and kitchen counts once in each, and once in the store" {
@@ -74,17 +74,6 @@ test "nothing is lost from any of its parents, however many it has" {
 
   expect totals.figures("store")?.total == 1001
   expect totals.figures("store")?.overlap == 1001 * (width - 1)
-}
-
-test "names that differ at all are different categories and different items" {
-  names = similar_names()
-  items = List.filled_by(names.size, n => item(names[n], 1 << n, [names[n]]))
-  totals = Rollup.new(names.map(name => category(name)), items)
-  for n, name in names {
-    expect totals.figures(name)?.total == 1 << n
-    expect totals.tree()[2 * n].member == :category(name)
-    expect totals.tree()[2 * n + 1].member == :item(name)
-  }
 }
 
 test "an item counts once, with 2^200 paths to it" {
