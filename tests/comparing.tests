@@ -47,18 +47,18 @@ test "the largest parts come first whatever their sign, and a part of 0 is kept"
   ]
 }
 
-test "choosing none gives zeros and no parts" {
+test "comparing no categories gives zeros and no parts" {
   expect shop_with_sale().totals().compare([])
     == Comparison { total: 0, exclusive: 0, sum: 0, overlap: 0, parts: [] }
 }
 
-test "the first unknown category is named" {
+test "a comparison names the first unknown category" {
   totals = shop_with_sale().totals()
   expect totals.compare(["gifts", "toys", "Sale"]) fails :unknown_category("toys")
   expect totals.compare([""]) fails :unknown_category("")
 }
 
-test "text has commas in its numbers, and no newline from a name" {
+test "a comparison's text has commas in its numbers, and no newline from a name" {
   items = List.filled_by(1200, n => item("i{n}", -2, ["it's\n"]))
   comparison = Rollup.new([category("it's\n")], items).compare(["it's\n"])
   expect "{comparison.parts[0]}" == "under just 'it's\u{fffd}': -2,400 in 1,200 items"
@@ -120,7 +120,7 @@ test "a comparison is the model's when many categories are chosen" {
   expect_model_agrees(sample, sample.totals(), names)
 }
 
-test "huge amounts are refused exactly when something in the answer doesn't fit" {
+test "comparing huge amounts is refused exactly when something in the answer doesn't fit" {
   categories = [category("a"), category("b"), category("c"), category("other")]
   places: List<List<Text>> = [
     ["a"],

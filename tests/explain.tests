@@ -157,12 +157,12 @@ test "the repeats are the model's, and they add up to the overlap" (sketch: Sket
   expect_model_agrees(sketch.sample())
 }
 
-test "the same holds for every hierarchy of five categories" {
+test "the repeats are the model's for every hierarchy of five categories" {
   set_time_limit(120s)
   for links in 0..1024 { expect_model_agrees(small_world(links)) }
 }
 
-test "the same holds with very many parents" { expect_model_agrees(wide_store(40)) }
+test "the repeats are the model's with very many parents" { expect_model_agrees(wide_store(40)) }
 
 fn expect_outside_is_ignored(sample: Sample) {
   totals = sample.totals()

@@ -64,7 +64,7 @@ test "the figures are the model's for every hierarchy of five categories" {
   for links in 0..1024 { expect_model_agrees(small_world(links)) }
 }
 
-test "nothing is lost from any of its parents, however many it has" {
+test "an item or a branch counts toward all of its parents, however many it has" {
   width = each(6, 300)
   totals = wide_store(width).totals()
   for n in 0..width {
@@ -87,7 +87,7 @@ test "an item counts once, with 2^200 paths to it" {
   expect totals.figures("left 0")?.total == 7 and totals.whole().total == 7
 }
 
-test "depth is no problem" {
+test "the figures are right in a very deep hierarchy" {
   totals = Rollup.new(chain(50_000), [item("coin", 7, ["c49999", "c1"])])
   expect totals.figures("c0")?.total == 7 and totals.figures("c2")?.exclusive == 0
 }

@@ -58,7 +58,7 @@ test "a repeat's text doesn't pass an escape on, though its name keeps it" {
   expect repeat.member.name() == clearing_mug
 }
 
-test "nor does a part's text" {
+test "a part's text doesn't pass an escape on, though its categories keep it" {
   totals = Rollup.new([category(clearing_mug)], [item("pan", 5, [clearing_mug])])
   [part] = totals.compare([clearing_mug]).parts else panic("the pan is in one part")
   expect "{part}" == "under just 'mug\u{fffd}[2J': 5 in 1 item"
@@ -113,7 +113,7 @@ test "every text shows a name's characters as the tree's does" (name: Text) {
   expect_shown_as_in_tree(name)
 }
 
-test "that holds for every character" {
+test "every text shows each Unicode character as the tree's does" {
   set_time_limit(120s)
   for first in 0..0x110000 by 0x100 {
     var name = ""
@@ -248,7 +248,7 @@ fn chars_where(passes: fn(Char) -> Bool) -> List<Char> {
   List.filled_by(0x110000, code => u32(code)).filter_map(code => Char.of(code)).filter(passes)
 }
 
-test "that holds with any character of no width, anywhere in a name" {
+test "each line of the text reads as its row, with any character of no width anywhere in a name" {
   set_time_limit(120s)
   for mark in chars_where(c => unicode.char_width(c) == 0) {
     for name in ["(everything)", "a (see under b)", "- a", " a"] {

@@ -32,14 +32,14 @@ test "a narrowed hierarchy can be explained, and narrowed again" {
   expect names_of(full_price.narrow(any_of: ["mugs", "kitchen"]).list_whole()) == ["apron"]
 }
 
-test "no conditions keep every item, and conditions that clash keep none" {
+test "narrowing by no conditions keeps every item, and by conditions that clash keeps none" {
   totals = shop_with_sale().totals()
   expect totals.narrow([], [], []).list_whole().size == 5
   expect totals.narrow().tree() == totals.tree()
   expect totals.narrow(all_of: ["gifts"], without: ["gifts"]).list_whole().is_empty()
 }
 
-test "the first unknown category is named, looking in any, then all, then without" {
+test "narrowing names the first unknown category, looking in any, then all, then without" {
   totals = shop_with_sale().totals()
   expect totals.narrow(["gifts"], ["Sale"], ["toys"]) fails :unknown_category("Sale")
   expect totals.narrow(["gifts", "z", "a"], ["Sale"], ["toys"]) fails :unknown_category("z")
@@ -113,7 +113,7 @@ test "narrowing is the same as building again, for every hierarchy of five categ
   }
 }
 
-test "an item has to be under all of many categories, and not just most" {
+test "narrowing to all of many categories leaves out an item that's under just most" {
   width = each(63, 64, 65, 130)
   var sample = wide_store(width)
   aisles = List.filled_by(width, n => "aisle {n}")

@@ -75,7 +75,7 @@ test "the text has each category's figures once, and says where to find a shared
     """
 }
 
-test "the text can leave out the items" {
+test "the tree's text can leave out the items" {
   expect shop_with_garden().totals().tree_text(with_items: false) == """
       total  exclusive  overlap
     654,321    654,321   54,000  store
