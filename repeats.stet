@@ -1,4 +1,6 @@
-// Explains an overlap, by naming the shared parts that it comes from.
+// Explains an overlap, by naming the shared parts that it comes from. core/gates.stet finds the
+// branch, if any, that stands for each item. A climb from that branch, or from an item that's
+// behind none, then finds the children that it's counted through.
 
 part of rollup
 
@@ -89,10 +91,14 @@ fn Rollup.repeats_in(self, category: Size) -> List<Repeat> {
   claim are_in_order(result)
 
   within = @categories_within(category)
-  by_gate = items_by_gate(@hierarchy, within, category)
-  var repeats = @branches_within(within, by_gate, category)
-  repeats.append(@item_repeats(by_gate.get(category) else [], category))
+  gated = items_by_gate(@hierarchy, within, category)
+  var repeats = @branch_repeats_within(within, gated, category)
+  repeats.append(@item_repeats(gated.behind_none, category))
   proof @gates_cover_all(within, category)
+
+  // The sort is stable, so repeats that tie stay as they were found. The branches are first, in the
+  // order of `within`, and items that are listed singly have their branch's place. The other items
+  // follow, by the first category in `within` that has them, and then in the order they were given.
   repeats.sort_with(is_larger)
   prove repeats.sorted(is_larger)
   prove every repeat in repeats { repeat.matters() }
@@ -101,7 +107,7 @@ fn Rollup.repeats_in(self, category: Size) -> List<Repeat> {
 
 fn is_larger(a: Repeat, b: Repeat) -> Bool { a.excess().abs() > b.excess().abs() }
 
-// Returns the category and all that are under it, nearest first.
+// Returns the category and all that are under it, nearest first, and siblings as they were given.
 fn Rollup.categories_within(self, category: Size) -> List<Size> {
   proved require category < @hierarchy.names.size
   claim are_all_within(@hierarchy.shape, result, category)
@@ -121,15 +127,15 @@ fn Rollup.categories_within(self, category: Size) -> List<Size> {
 
 // Returns the repeats for the branches below `category`. Only one with several parents can have
 // any.
-fn Rollup.branches_within(
+fn Rollup.branch_repeats_within(
   self,
   within: [Size],
-  by_gate: Map<Size, List<Size>>,
+  gated: GatedItems,
   category: Size,
 ) -> List<Repeat> {
   proved require are_all_within(@hierarchy.shape, within, category)
   proved require every gate: Size {
-    are_items_of(@hierarchy.shape, by_gate.get(gate) else [], gate, category)
+    are_items_of(@hierarchy.shape, gated.at(gate, category), gate, category)
   }
 
   claim @are_repeats_below(result, within, category)
@@ -145,7 +151,7 @@ fn Rollup.branches_within(
       continue
     }
 
-    repeats.append(@branch_repeats(gate, by_gate.get(gate) else [], category))
+    repeats.append(@branch_repeats(gate, gated.behind_branch.get(gate) else [], category))
   }
 
   repeats
@@ -167,6 +173,9 @@ fn Rollup.branch_repeats(self, branch: Size, items: [Size], category: Size) -> L
 
   parents = shape.parents[branch]
   var children = children_on_paths(shape, parents, category)
+
+  // These are children of `category`. The climb began above the branch, so it missed the branch
+  // itself, which is one of them too if it's directly under `category`.
   if parents.has(category) { children.push(branch) }
   prove children.size == shape.times_counted(parents, category)
   if children.size < 2 { return [] }

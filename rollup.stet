@@ -13,7 +13,9 @@ import ./core/combinations {
   Group, are_groups, first_item, groups_of, is_group, positions_over, under_all,
 }
 import ./core/figures { are_right, figures_of, fits, is_right }
-import ./core/gates { amount_behind, are_items_of, gate_of, items_by_gate, may_repeat_at }
+import ./core/gates {
+  GatedItems, amount_behind, are_items_of, gate_of, items_by_gate, may_repeat_at,
+}
 import ./core/given {
   are_figures_of, has_category, has_flaw, has_good_names, is_loop, is_too_large, items_that_meet,
   meets,

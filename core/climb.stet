@@ -1,4 +1,5 @@
 // Follows the paths upward from something that has several parents, until they meet again.
+// gates.stet says how such a meeting differs from a gate.
 
 part proofs/climb
 

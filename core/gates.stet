@@ -3,51 +3,65 @@
 // Something is behind a category if every path down to it from the one that's being explained goes
 // through that category. Its gate is the highest category that it's behind, or if there's none, the
 // explained category itself. Links and filings from outside play no part.
+//
+// A gate is close to the meeting that climb.stet finds, but neither can do the other's job. A
+// meeting is the lowest category on every path from the top, where the sums can stop tracking a
+// shared part. A gate is the highest on every path from the explained category, and so the largest
+// branch that can stand for an item in its explanation. Filing a mug in a sale outside the store
+// moves its meeting to the top, but as seen from the store, its gate is still the mugs.
 
 import ./hierarchy { Hierarchy }
 import ./proofs/behind { all_lead_to, gate_at }
 import ./proofs/search { are_all_within }
 import ./shape { Shape, are_distinct, top }
 
-// Returns the items under `category` by their gates, in the order that `within` comes to them. An
-// item that's in one category can only be repeated along with a shared branch, so it's left out
-// unless its gate is one.
-pub fn items_by_gate(
-  hierarchy: Hierarchy,
-  within: [Size],
-  category: Size,
-) -> Map<Size, List<Size>> {
+// The items that may be repeated in the explained category. An item that's in one category can only
+// be repeated along with a shared branch, so it's left out unless its gate is one.
+pub data GatedItems {
+  // By their gates, which are below the explained category.
+  behind_branch: Map<Size, List<Size>>,
+  // Those that are behind no branch, so that their gate is the explained category itself.
+  behind_none: List<Size>,
+}
+
+// Groups the items under `category` by their gates, in the order that `within` comes to them.
+pub fn items_by_gate(hierarchy: Hierarchy, within: [Size], category: Size) -> GatedItems {
   proved require are_all_within(hierarchy.shape, within, category)
   claim never panics
   claim every gate: Size {
-    are_items_of(hierarchy.shape, result.get(gate) else [], gate, category)
+    are_items_of(hierarchy.shape, result.at(gate, category), gate, category)
   }
 
   shape = hierarchy.shape
   gates = gates_of(shape, within, category)
-  var by_gate = Map<Size, List<Size>>(), seen = Set<Size>()
+  var gated = GatedItems { behind_branch: Map(), behind_none: [] }, seen = Set<Size>()
   for done, below in within {
-    invariant have_been_sorted(shape, by_gate, seen, within[..done], [], category)
+    invariant are_grouped_so_far(shape, gated, seen, within[..done], [], category)
 
     gate = gates[below]
     is_shared = gate != category and shape.parents[gate].size > 1
     items = hierarchy.items[below]
     for at, number in items {
-      invariant have_been_sorted(shape, by_gate, seen, within[..done], items[..at], category)
+      invariant are_grouped_so_far(shape, gated, seen, within[..done], items[..at], category)
 
       filed = shape.items[number].categories
       prove filed.has(below) and shape.is_under(filed, category)
       if filed.size == 1 {
         proof behind.has_one_parent(shape, filed, category)
         prove not is_in_any(shape, number, within[..done]) and not items[..at].has(number)
-        if is_shared { by_gate.get_or_insert(gate, []).push(number) }
+        if is_shared { gated.behind_branch.get_or_insert(gate, []).push(number) }
       } else if seen.add(number) {
-        by_gate.get_or_insert(common_gate(shape, gates, filed, category), []).push(number)
+        common = common_gate(shape, gates, filed, category)
+        if common == category {
+          gated.behind_none.push(number)
+        } else {
+          gated.behind_branch.get_or_insert(common, []).push(number)
+        }
       }
     }
   }
 
-  by_gate
+  gated
 }
 
 // Returns the gate of what's filed in each of these categories alone.
@@ -149,6 +163,10 @@ pub spec fn may_repeat_at(shape: Shape, number: Int, gate: Size, category: Size)
     and (item.categories.size > 1 or (gate != category and shape.parents[gate].size > 1))
 }
 
+pub spec fn GatedItems.at(self, gate: Size, category: Size) -> [Size] {
+  if gate == category { @behind_none } else { @behind_branch.get(gate) else [] }
+}
+
 pub spec fn are_items_of(shape: Shape, items: [Size], gate: Size, category: Size) -> Bool {
   are_distinct(items) and every number: Size {
     items.has(number) == may_repeat_at(shape, number, gate, category)
@@ -160,10 +178,10 @@ spec fn is_in_any(shape: Shape, number: Size, categories: [Size]) -> Bool {
     and any category in categories { shape.items[number].categories.has(category) }
 }
 
-// Whether just the items of the categories that are `done`, and some `more`, have been dealt with.
-spec fn have_been_sorted(
+// Whether just the items of the categories that are `done`, and some `more`, have been grouped.
+spec fn are_grouped_so_far(
   shape: Shape,
-  by_gate: Map<Size, List<Size>>,
+  gated: GatedItems,
   seen: Set<Size>,
   done: [Size],
   more: [Size],
@@ -176,8 +194,8 @@ spec fn have_been_sorted(
         and (is_in_any(shape, number, done) or more.has(number)))
   })
     and every gate: Size {
-      are_distinct(by_gate.get(gate) else []) and every number: Size {
-        (by_gate.get(gate) else []).has(number)
+      are_distinct(gated.at(gate, category)) and every number: Size {
+        gated.at(gate, category).has(number)
           == (may_repeat_at(shape, number, gate, category)
             and (is_in_any(shape, number, done) or more.has(number)))
       }
