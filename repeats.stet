@@ -93,7 +93,7 @@ fn Rollup.repeats_in(self, category: Size) -> List<Repeat> {
   within = @categories_within(category)
   gated = items_by_gate(@hierarchy, within, category)
   var repeats = @branch_repeats_within(within, gated, category)
-  repeats.append(@item_repeats(gated.behind_none, category))
+  repeats.append(@item_repeats(gated.behind_none, :own_paths, category, category))
   proof @gates_cover_all(within, category)
 
   // The sort is stable, so repeats that tie stay as they were found. The branches are first, in the
@@ -182,65 +182,49 @@ fn Rollup.branch_repeats(self, branch: Size, items: [Size], category: Size) -> L
 
   through = @sorted_names(children)
   prove @are_children_over(through, [branch], category)
-  amount = Int.of(sum) else return @listed_singly(branch, items, through, category)
+  amount = Int.of(sum) else return @item_repeats(items, :with_branch(through), branch, category)
   [Repeat { member: :category(@hierarchy.names[branch]), amount, is_own: false, through }]
 }
 
-fn Rollup.listed_singly(
+// How the items that have one gate come to be counted in the explained category.
+type Route =
+  // They're behind no branch, so each is counted wherever its own paths lead.
+  | own_paths
+  // They're behind a branch that's listed singly, and all are counted through these children.
+  | with_branch(List<Text>)
+
+// Returns the repeats among the items that have this gate.
+fn Rollup.item_repeats(
   self,
-  branch: Size,
   items: [Size],
-  through: List<Text>,
+  route: Route,
+  gate: Size,
   category: Size,
 ) -> List<Repeat> {
-  proved require category < branch < @hierarchy.names.size
-  proved require are_items_of(@hierarchy.shape, items, branch, category)
-  proved require not fits(amount_behind(@hierarchy.shape, branch, category))
-  proved require @are_children_over(through, [branch], category)
-  proved require 2
-    <= through.size
-    == @hierarchy.shape.times_counted(@hierarchy.shape.parents[branch], category)
-  claim @are_repeats_at(result, branch, category)
-
-  shape = @hierarchy.shape
-  var repeats = List<Repeat>()
-  for done, number in items {
-    invariant @are_repeats_for(repeats, items[..done], category)
-
-    item = shape.items[number]
-    proof behind.is_counted_alike(shape, item.categories, branch, category)
-    if item.amount == 0 { continue }
-
-    member = Member.item(@hierarchy.item_names[number])
-    repeats.push(Repeat { member, amount: item.amount, is_own: false, through })
-  }
-
-  proof @items_settle_gate(repeats, items, branch, category)
-  repeats
-}
-
-// Returns the repeats among these items, which are behind no lower category.
-fn Rollup.item_repeats(self, items: [Size], category: Size) -> List<Repeat> {
-  proved require category < @hierarchy.names.size
-  proved require are_items_of(@hierarchy.shape, items, category, category)
-  claim @are_repeats_at(result, category, category)
+  proved require @is_route_of(route, gate, category)
+  proved require are_items_of(@hierarchy.shape, items, gate, category)
+  claim @are_repeats_at(result, gate, category)
 
   var repeats = List<Repeat>()
   for done, number in items {
     invariant @are_repeats_for(repeats, items[..done], category)
 
-    if @item_repeat(number, category) is some(repeat) { repeats.push(repeat) }
+    if @item_repeat(number, route, category) is some(repeat) { repeats.push(repeat) }
   }
 
-  proof @items_settle_gate(repeats, items, category, category)
+  proof @items_settle_gate(repeats, items, gate, category)
   repeats
 }
 
-fn Rollup.item_repeat(self, number: Size, category: Size) -> Repeat? {
-  proved require may_repeat_at(@hierarchy.shape, number, category, category)
-  claim excess_of(result) == item_excess(@hierarchy.shape, number, category)
-  claim (result is not none)
-    == is_repeated_item(@hierarchy.shape, @hierarchy.shape.items[number], category)
+fn Rollup.item_repeat(self, number: Size, route: Route, category: Size) -> Repeat? {
+  spec shape = @hierarchy.shape
+  spec gate = gate_of(shape, shape.items[number].categories, category)
+
+  proved require number < shape.items.size
+    and shape.is_under(shape.items[number].categories, category)
+  proved require @is_route_of(route, gate, category)
+  claim excess_of(result) == item_excess(shape, number, category)
+  claim (result is not none) == is_repeated_item(shape, shape.items[number], category)
   claim if result is some(repeat) { @is_true(repeat, category) and repeat.matters() }
   claim if result is some(repeat) { repeat.member == :item(@hierarchy.item_names[number]) }
 
@@ -248,15 +232,19 @@ fn Rollup.item_repeat(self, number: Size, category: Size) -> Repeat? {
   if item.amount == 0 { return none }
 
   is_own = item.categories.has(category)
-  through = children_on_paths(@hierarchy.shape, item.categories, category)
-  if Int(is_own) + through.size < 2 { return none }
-
-  Repeat {
-    member: :item(@hierarchy.item_names[number]),
-    amount: item.amount,
-    is_own,
-    through: @sorted_names(through),
+  through = match route {
+    :own_paths => {
+      children = children_on_paths(@hierarchy.shape, item.categories, category)
+      if Int(is_own) + children.size < 2 { return none }
+      @sorted_names(children)
+    }
+    :with_branch(names) => {
+      proof behind.is_counted_alike(shape, item.categories, gate, category)
+      copy names
+    }
   }
+
+  Repeat { member: :item(@hierarchy.item_names[number]), amount: item.amount, is_own, through }
 }
 
 // Returns the children of `category` that the paths from `starts` go through. They mustn't be

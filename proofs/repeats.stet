@@ -21,6 +21,18 @@ spec fn Rollup.are_all_true(self, repeats: [Repeat], category: Size) -> Bool {
   every repeat in repeats { @is_true(repeat, category) and repeat.matters() }
 }
 
+// Whether this is the route of the items that have this gate, and no branch stands for them.
+spec fn Rollup.is_route_of(self, route: Route, gate: Int, category: Size) -> Bool {
+  shape = @hierarchy.shape
+  category <= gate < shape.parents.size and match route {
+    :own_paths => gate == category
+    :with_branch(through) => gate != category
+      and not fits(amount_behind(shape, gate, category))
+      and @are_children_over(through, [gate], category)
+      and 2 <= through.size == shape.times_counted(shape.parents[gate], category)
+  }
+}
+
 // Whether these are the repeats that belong to one gate.
 spec fn Rollup.are_repeats_at(self, repeats: [Repeat], gate: Size, category: Size) -> Bool {
   repeats.sum(repeat => repeat.exact_excess()) == gate_excess(@hierarchy.shape, gate, category)
