@@ -12,7 +12,7 @@ pub type Refusal =
 Refusal is Shown {
   fn text(self) -> Text {
     match self {
-      :unknown_category(name) => "{quoted(name)} isn't a category"
+      :unknown_category(name) => "{safely_quoted(name)} isn't a category"
       :comparison_overflow => "a figure of the comparison (total, exclusive, sum, overlap or a part) doesn't fit in an Int"
       :overflow(category) => "{Problem.overflow(category)}"
     }
@@ -64,6 +64,6 @@ spec fn is_earlier(names: [Text], a: Text, b: Text) -> Bool {
   names.find(a) is some(i) and names.find(b) is some(j) and i < j
 }
 
-spec fn Rollup.is_under(self, item: Int, category: Text) -> Bool {
+spec fn Rollup.is_item_in(self, item: Int, category: Text) -> Bool {
   @hierarchy.numbers.get(category) is some(number) and is_item_under(@hierarchy.shape, item, number)
 }

@@ -27,7 +27,7 @@ pub data Part {
 
 Part is Shown {
   fn text(self) -> Text {
-    names = @categories.map(name => quoted(name)).join(", ")
+    names = @categories.map(name => safely_quoted(name)).join(", ")
     "under just {names}: {@amount.with_commas()} in {@items.size.with_noun("item")}"
   }
 }
@@ -58,7 +58,7 @@ pub fn Rollup.compare(self, categories: [Text]) -> Comparison fails Refusal {
   claim if succeeds {
     every item, name in @hierarchy.item_names {
       result.parts.count(part => part.has_item(name))
-        == Int(any category in categories { @is_under(item, category) })
+        == Int(any category in categories { @is_item_in(item, category) })
     }
   }
 
@@ -132,7 +132,7 @@ spec fn total_under(shape: Shape, chosen: [Size]) -> Int {
 }
 
 spec fn exclusive_under(shape: Shape, chosen: [Size]) -> Int {
-  amount_where(shape, item => is_only_under(shape, item, chosen))
+  amount_where(shape, item => is_only_under_chosen(shape, item, chosen))
 }
 
 spec fn sum_of_totals(shape: Shape, chosen: [Size]) -> Int {

@@ -2,12 +2,13 @@
 
 part of rollup
 
-// Puts a name in a sentence. It goes through a table of one cell, so that the same characters are
-// replaced or left out as in the tree's text.
-fn quoted(name: Str) -> Text { unicode.format_table([["'{name}'"]], []).trim_suffix("\n") }
+// Returns a name in quotes that's safe in any text. It goes through a table of one cell, so that
+// the same characters are replaced or left out as in the tree's text.
+fn safely_quoted(name: Str) -> Text { unicode.format_table([["'{name}'"]], []).trim_suffix("\n") }
 
-// Puts a name in the tree's table. It's quoted if it needs that as it's given, or as it's seen.
-fn shown_name(name: Str) -> Text {
+// Returns a name for a cell of the tree's table. It's quoted if it needs that as it's given, or as
+// it's seen. It still has any control characters, so it's only safe once `format_table` has had it.
+fn raw_name_for_table(name: Str) -> Text {
   is_plain = looks_plain(name)
     and (not name.chars.any(has_no_width)
       or looks_plain(unicode.split_where(name, has_no_width).join("")))

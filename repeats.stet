@@ -34,12 +34,12 @@ pub fn Repeat.excess(self) -> i128 {
 Repeat is Shown {
   fn text(self) -> Text {
     what = match @member {
-      :category(name) => "the category {quoted(name)}"
-      :item(name) => "the item {quoted(name)}"
+      :category(name) => "the category {safely_quoted(name)}"
+      :item(name) => "the item {safely_quoted(name)}"
     }
 
     directly = if @is_own { "directly and " } else { "" }
-    children = @through.map(child => quoted(child)).join(", ")
+    children = @through.map(child => safely_quoted(child)).join(", ")
     "{what} ({@amount.with_commas()}) is counted {@times()} times: {directly}through {children}"
   }
 }

@@ -30,8 +30,8 @@ import ./core/proofs/search { are_all_within, search_is_exact }
 import ./core/shape { FiledItem, Shape, are_distinct, are_some_before, top }
 import ./core/sums
 import ./core/under {
-  amount_at, amount_of, amount_where, are_categories, counts_toward, is_item_under, is_only_under,
-  is_under_any, marked, must_pass, numbers_where, only_under, under_any,
+  amount_at, amount_of, amount_where, are_categories, counts_toward, is_item_under,
+  is_only_under_chosen, is_under_any, marked, must_pass, numbers_where, only_under, under_any,
 }
 
 // A category with no parents is at the top level. Its parents may come later in the list.
@@ -79,18 +79,20 @@ Problem is Shown {
   fn text(self) -> Text {
     match self {
       :category_loop(names) => {
-        chain = (names + names.first_items(1)).map(name => quoted(name)).join(" is under ")
+        chain = (names + names.first_items(1)).map(name => safely_quoted(name)).join(" is under ")
         "the categories form a loop: {chain}"
       }
-      :duplicate_category(name) => "there are two categories named {quoted(name)}"
-      :duplicate_item(name) => "there are two items named {quoted(name)}"
-      :unknown_parent(category, parent) =>
-        "the category {quoted(category)} is under {quoted(parent)}, which isn't a category"
+      :duplicate_category(name) => "there are two categories named {safely_quoted(name)}"
+      :duplicate_item(name) => "there are two items named {safely_quoted(name)}"
+      :unknown_parent(category, parent) => {
+        link = "the category {safely_quoted(category)} is under {safely_quoted(parent)}"
+        "{link}, which isn't a category"
+      }
       :unknown_category(item, category) =>
-        "the item {quoted(item)} is under {quoted(category)}, which isn't a category"
+        "the item {safely_quoted(item)} is under {safely_quoted(category)}, which isn't a category"
       :too_many_categories => "there are more than 2^30 categories, or links between them"
       :overflow(category) => {
-        place = if category is some(name) { quoted(name) } else { "the whole hierarchy" }
+        place = if category is some(name) { safely_quoted(name) } else { "the whole hierarchy" }
         "a figure of {place} (total, exclusive, own, children or overlap) doesn't fit in an Int"
       }
     }

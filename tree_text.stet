@@ -13,13 +13,13 @@ pub fn Rollup.tree_text(self, with_items: Bool = true, levels: LevelCount? = non
 
 fn Rollup.cells(self, row: Row, rows: [Row]) -> List<Text> {
   label = "  ".repeat(row.depth) + match row.member {
-    :category(name) => shown_name(name)
-    :item(name) => "- {shown_name(name)}"
+    :category(name) => raw_name_for_table(name)
+    :item(name) => "- {raw_name_for_table(name)}"
   }
 
   if row.shown_at is some(position) {
     parent = rows[position].parent else panic("what's at the top level has no other place")
-    place = shown_name(rows[parent].member.name())
+    place = raw_name_for_table(rows[parent].member.name())
     return [row.amount.with_commas(), "", "", "{label} (see under {place})"]
   }
 

@@ -33,7 +33,7 @@ pub fn groups_of(shape: Shape, chosen: [Size]) -> List<Group> {
     }
 
     spec before = groups
-    place = place_of(combination, edit places, edit groups)
+    place = find_or_add_group(combination, edit places, edit groups)
     groups[place].items.push(number)
     groups[place].amount += item.amount
     proof add_item(before, groups, place, combination, shape, chosen, number)
@@ -43,7 +43,7 @@ pub fn groups_of(shape: Shape, chosen: [Size]) -> List<Group> {
 }
 
 // Returns the place of a combination's group, and adds an empty one if it's new.
-fn place_of(
+fn find_or_add_group(
   combination: BitSet,
   edit places: Map<List<u64>, Size>,
   edit groups: List<Group>,

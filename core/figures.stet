@@ -26,11 +26,11 @@ pub fn figures_of(shape: Shape) -> List<Figures> fails Overflow {
 
     total = sums.total(category)
     figures.push(Figures {
-      total: narrow(total, category),
-      exclusive: narrow(sums.exclusive[category], category),
-      own: narrow(own[category], category),
-      children: narrow(children[category], category),
-      overlap: narrow(own[category] + children[category] - total, category),
+      total: as_figure(total, category),
+      exclusive: as_figure(sums.exclusive[category], category),
+      own: as_figure(own[category], category),
+      children: as_figure(children[category], category),
+      overlap: as_figure(own[category] + children[category] - total, category),
     })
   }
 
@@ -49,7 +49,7 @@ fn own_sums(shape: Shape) -> List<i128> {
 }
 
 fn children_sums(shape: Shape, sums: Sums) -> List<i128> {
-  proved require sums.fits(shape)
+  proved require sums.is_sized_for(shape)
   proved require every category in 0..shape.parents.size {
     sums.exclusive[category] + sums.shared[category] == shape.total_of(shape.items, category)
   }
@@ -67,7 +67,7 @@ fn children_sums(shape: Shape, sums: Sums) -> List<i128> {
   children
 }
 
-fn narrow(sum: i128, category: Size) -> Int fails Overflow {
+fn as_figure(sum: i128, category: Size) -> Int fails Overflow {
   Int.of(sum) else fail Overflow { category }
 }
 

@@ -20,7 +20,7 @@ pub data Sums {
 }
 
 pub fn Sums.new(shape: Shape) -> Sums {
-  claim result.fits(shape)
+  claim result.is_sized_for(shape)
   claim every category in 0..shape.parents.size {
     result.exclusive[category] + result.shared[category] == shape.total_of(shape.items, category)
       and result.exclusive[category] == shape.exclusive_of(shape.items, category)
@@ -59,14 +59,14 @@ pub fn Sums.new(shape: Shape) -> Sums {
 
 pub fn Sums.total(self, category: Size) -> i128 { add(@exclusive[category], @shared[category]) }
 
-pub spec fn Sums.fits(self, shape: Shape) -> Bool {
+pub spec fn Sums.is_sized_for(self, shape: Shape) -> Bool {
   @exclusive.size == shape.parents.size and @shared.size == shape.parents.size
 }
 
 // Hands up the amount of something that's filed under `parents`.
 fn Sums.pass_up(edit self, shape: Shape, parents: [Size], amount: i128) {
-  proved require @fits(shape) and are_some_before(parents, shape.parents.size)
-  claim @fits(shape)
+  proved require @is_sized_for(shape) and are_some_before(parents, shape.parents.size)
+  claim @is_sized_for(shape)
   claim every limit in 0..=shape.parents.size {
     if are_some_before(parents, limit) { @has_gained(old self, shape, limit, parents, amount) }
   }

@@ -30,7 +30,7 @@ pub fn under_any(shape: Shape, chosen: [Size]) -> List<Bool> {
 pub fn only_under(shape: Shape, chosen: [Size]) -> List<Bool> {
   proved require are_categories(shape, chosen)
   claim result.size == shape.items.size
-  claim every number, mark in result { mark == is_only_under(shape, number, chosen) }
+  claim every number, mark in result { mark == is_only_under_chosen(shape, number, chosen) }
 
   var is_cut_off = marks(shape, chosen)
   for category, parents in shape.parents {
@@ -103,7 +103,7 @@ pub spec fn is_under_any(shape: Shape, item: Int, chosen: [Size]) -> Bool {
   any category in chosen { is_item_under(shape, item, category) }
 }
 
-pub spec fn is_only_under(shape: Shape, item: Int, chosen: [Size]) -> Bool {
+pub spec fn is_only_under_chosen(shape: Shape, item: Int, chosen: [Size]) -> Bool {
   0 <= item < shape.items.size
     and every category in shape.items[item].categories { must_pass(shape, category, chosen) }
 }

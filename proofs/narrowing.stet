@@ -3,9 +3,9 @@
 part of rollup
 
 spec fn Rollup.keeps(self, item: Int, any_of: [Text], all_of: [Text], without: [Text]) -> Bool {
-  (any_of.is_empty() or any name in any_of { @is_under(item, name) })
-    and (every name in all_of { @is_under(item, name) })
-    and every name in without { not @is_under(item, name) }
+  (any_of.is_empty() or any name in any_of { @is_item_in(item, name) })
+    and (every name in all_of { @is_item_in(item, name) })
+    and every name in without { not @is_item_in(item, name) }
 }
 
 spec fn agrees_with(hierarchy: Hierarchy, categories: [Category], items: [Item]) -> Bool {
@@ -64,7 +64,7 @@ proof fn Rollup.names_agree(
 ) {
   require @hierarchy.stands_for(categories, items), item < items.size, @first_unknown(names) is none
   claim every name in names {
-    @is_under(item, name) == given.is_in(categories, items[item].categories, name)
+    @is_item_in(item, name) == given.is_in(categories, items[item].categories, name)
   } by {
     named.filing_agrees(
       @hierarchy,

@@ -14,7 +14,7 @@ proof fn Rollup.parts_add_up(self, parts: [Part], chosen: [Size], categories: [T
 
   claim every item, name in @hierarchy.item_names {
     parts.count(part => part.has_item(name))
-      == Int(any category in categories { @is_under(item, category) })
+      == Int(any category in categories { @is_item_in(item, category) })
   } by {
     @listed_in_one_part(parts, chosen, item)
   }

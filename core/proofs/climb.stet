@@ -16,12 +16,12 @@ spec fn is_in_order(shape: Shape, passed: [Size], frontier: [Size], highest: Int
     }
 }
 
-spec fn can_reach(shape: Shape, passed: [Size], frontier: [Size], ancestor: Size) -> Bool {
+spec fn climb_can_reach(shape: Shape, passed: [Size], frontier: [Size], ancestor: Size) -> Bool {
   passed.has(ancestor)
     or any each in frontier { not passed.has(each) and shape.is_within(each, ancestor) }
 }
 
-spec fn must_reach(shape: Shape, passed: [Size], frontier: [Size], ancestor: Size) -> Bool {
+spec fn climb_must_reach(shape: Shape, passed: [Size], frontier: [Size], ancestor: Size) -> Bool {
   every each in frontier { passed.has(each) or shape.is_only_within(each, ancestor) }
 }
 
@@ -30,8 +30,9 @@ spec fn has_same_paths(shape: Shape, starts: [Size], passed: [Size], frontier: [
   opaque
 
   every ancestor in 0..shape.parents.size {
-    shape.is_under(starts, ancestor) == can_reach(shape, passed, frontier, ancestor)
-      and shape.is_only_under(starts, ancestor) == must_reach(shape, passed, frontier, ancestor)
+    shape.is_under(starts, ancestor) == climb_can_reach(shape, passed, frontier, ancestor)
+      and shape.is_only_under(starts, ancestor)
+        == climb_must_reach(shape, passed, frontier, ancestor)
   }
 }
 
@@ -80,14 +81,14 @@ proof fn pass_one(
   claim has_same_paths(shape, starts, passed + [category], after)
 
   prove every ancestor in 0..shape.parents.size {
-    can_reach(shape, passed, before, ancestor)
-      == can_reach(shape, passed + [category], after, ancestor)
+    climb_can_reach(shape, passed, before, ancestor)
+      == climb_can_reach(shape, passed + [category], after, ancestor)
   }
 
   // The category that's passed can be avoided, by the path that's waiting higher up.
   prove every ancestor in 0..shape.parents.size {
-    must_reach(shape, passed, before, ancestor)
-      == must_reach(shape, passed + [category], after, ancestor)
+    climb_must_reach(shape, passed, before, ancestor)
+      == climb_must_reach(shape, passed + [category], after, ancestor)
   }
 }
 
