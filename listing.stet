@@ -44,7 +44,7 @@ pub fn Rollup.list_whole(self) -> List<ListedItem> {
   claim @is_listing(result, range_list(0, @hierarchy.shape.items.size))
   claim result.sum(item => item.amount) == @whole().total
 
-  prove every category in 0..@hierarchy.names.size { @hierarchy.shape.is_within(category, top) }
+  proof all_is_within_top(@hierarchy.shape)
   @listed(marked(under_any(@hierarchy.shape, [top])))
 }
 

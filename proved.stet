@@ -4,7 +4,7 @@
 import ./core/given { is_in, items_that_meet, total_in }
 import ./core/hierarchy { Hierarchy }
 import ./core/proofs/named
-import ./core/shape { Shape, top }
+import ./core/shape { Shape }
 import ./rollup { Category, Item, Rollup }
 
 // The whole that a caller gets is the plain sum of the items that it gave.
@@ -59,13 +59,6 @@ pub proof fn narrowing_loses_nothing(categories: [Category], items: [Item], name
   prove total_in(categories, items_that_meet(categories, items, names, [], []), none)
       + total_in(categories, items_that_meet(categories, items, [], [], names), none)
     == total_in(categories, items, none)
-}
-
-// Nothing is lost or made up: the whole hierarchy's total is the plain sum of the items.
-pub proof fn whole_has_every_item(shape: Shape) {
-  claim shape.total_of(shape.items, top) == shape.items.sum(item => item.amount)
-
-  prove every category in 0..shape.parents.size { shape.is_within(category, top) }
 }
 
 // Unless there are negative amounts, no category seems to hold more than there is.

@@ -26,6 +26,7 @@ import ./core/proofs/counted { counted_items_add_up }
 import ./core/proofs/lists { counted_once, sum_over_range }
 import ./core/proofs/named { has_same_sums }
 import ./core/proofs/overlap { gate_excess, item_excess, overlap_of }
+import ./core/proofs/paths { all_is_within_top }
 import ./core/proofs/search { are_all_within, search_is_exact }
 import ./core/shape { FiledItem, Shape, are_distinct, are_some_before, top }
 import ./core/sums

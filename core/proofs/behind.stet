@@ -258,7 +258,7 @@ pub proof fn whole_has_exclusive_amounts(shape: Shape, gate: Size) {
   require top < gate < shape.parents.size
   claim amount_behind(shape, gate, top) == shape.exclusive_of(shape.items, gate)
 
-  prove every category in 0..shape.parents.size { shape.is_within(category, top) }
+  paths.all_is_within_top(shape)
   prove every low in 0..shape.parents.size {
     shape.is_only_within(low, gate) == not can_avoid(shape, low, gate, top)
   }

@@ -110,11 +110,6 @@ pub proof fn parent_has_it_too(
   }
 }
 
-proof fn all_is_within_top(shape: Shape) {
-  claim every category in 0..shape.parents.size { shape.is_within(category, top) }
-  claim every category in 0..shape.parents.size { shape.is_only_within(category, top) }
-}
-
 pub proof fn filing_agrees(
   hierarchy: Hierarchy,
   categories: [Category],
@@ -132,7 +127,7 @@ pub proof fn filing_agrees(
     == is_only_in(categories, names, place_of(hierarchy, number))
 
   if number == top {
-    all_is_within_top(hierarchy.shape)
+    paths.all_is_within_top(hierarchy.shape)
   } else {
     ancestor = hierarchy.names[number]
     prove every name in names {

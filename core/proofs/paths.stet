@@ -1,6 +1,12 @@
 // Facts about the paths that lead up from a category.
 
-import ../shape { Shape }
+import ../shape { Shape, top }
+
+// Every path up from a category ends at the top.
+pub proof fn all_is_within_top(shape: Shape) {
+  claim every category in 0..shape.parents.size { shape.is_within(category, top) }
+  claim every category in 0..shape.parents.size { shape.is_only_within(category, top) }
+}
 
 pub proof fn join(shape: Shape, low: Size, middle: Size, high: Size) {
   decreases low
