@@ -4,7 +4,7 @@
 pub module
 
 part choosing, comparing, listing, names, narrowing, repeats, tree, tree_text
-part proofs/comparing, proofs/narrowing, proofs/parts, proofs/repeats, proofs/tree
+part proofs/groups_are_parts, proofs/narrowing, proofs/parts_add_up, proofs/repeats, proofs/tree
 
 import graph
 import unicode

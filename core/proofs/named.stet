@@ -7,6 +7,7 @@ import ../given {
 }
 import ../hierarchy { Hierarchy, are_numbers_of }
 import ../shape { Shape, own_of, top }
+import ./children { children_as_sum, total_if_child }
 import ./lists { sum_over_range }
 import ./paths
 
@@ -165,20 +166,6 @@ proof fn item_sums_agree(
   } by {
     filing_agrees(hierarchy, categories, items, shape.items[at].categories, item.categories, number)
   }
-}
-
-pub spec fn total_if_child(shape: Shape, child: Int, parent: Size) -> Int {
-  if 0 <= child < shape.parents.size and shape.parents[child].has(parent) {
-    shape.total_of(shape.items, child)
-  } else {
-    0
-  }
-}
-
-pub proof fn children_as_sum(shape: Shape, parent: Size, limit: Int) {
-  require 0 <= limit <= shape.parents.size
-  claim shape.children_of(parent, limit)
-    == range_list(0, limit).sum(child => total_if_child(shape, child, parent))
 }
 
 // The two sums have the same terms, in different orders.

@@ -6,8 +6,8 @@ import ../gates { amount_behind, are_items_of, gate_of, is_behind }
 import ../shape { FiledItem, Shape, are_some_before, own_of }
 import ../under { amount_at }
 import ./behind
+import ./children { children_as_sum, total_if_child }
 import ./lists { sum_over_range }
-import ./named { children_as_sum, total_if_child }
 import ./paths
 import ./search { are_all_within }
 
