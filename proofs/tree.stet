@@ -335,6 +335,8 @@ proof fn Rollup.rows_are_complete(self, rows: [Row], layout: Layout, plan: Plan)
       @has_rows_under(rows, category, plan.with_items)
     } by {
       @room_reaches_all(layout, plan, category)
+
+      // A category that isn't open is on the last level, and has nothing under it to show.
       if is_open(layout, category, plan.levels) { @place_is_filled(rows, layout, plan, category) }
     }
   } else if plan.expansion is :at_highest_row(highest) and plan.levels is some(last) {
