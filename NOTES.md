@@ -23,17 +23,13 @@ None.
 10. A narrowed hierarchy has exactly the items that meet its conditions, and keeps all these rules.
 
 ## Other rules
-- An amount may be negative, as for a refund. An overlap can then be negative, and an exclusive total
-  can be larger than the total.
-- There's no limit on the work that a call does, even in the slow cases that README.md lists.
 - An item may have the same name as a category.
-- Categories may be given in any order. Naming a parent twice is the same as naming it once.
-- An item that's in no category counts only toward the whole, and is shown at the top level.
 - If the input has several problems, one is reported. A loop that's named may not be the shortest.
-- More than 2^30 categories, or links between them, are refused, since `graph` holds no more.
 - When a shared category's items are listed singly, that covers those of the categories below it too.
-- In the display tree, a category's items come before its children, each in the order they were given.
-- A row that points elsewhere still shows its amount, so that the children can be added up by eye.
+- Repeats that tie follow a walk down from the explained category, a level at a time, that takes each
+  category's children in the order they were given. Repeated categories come first, as the walk
+  reaches them, and items that are listed singly take their category's place. Items go by the first
+  category on the walk that has them, and then by the order they were given.
 - In `tree_text`, a name is put in single quotes if it's empty, begins or ends with a space, begins
   with a character of no width, `-` or `'`, or has `(see under` or `(everything)` in it. It's quoted
   too if any of that holds with its characters of no width taken out. A space is any of Unicode's,

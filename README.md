@@ -1,7 +1,8 @@
 # rollup
-A Stet package that totals a hierarchy whose categories and items may sit under several parents. A product that's filed under both gifts and kitchen counts once in each, and once in the store. When children don't add up to their parent, it says why. It can also list a category's items, compare several categories, and narrow the hierarchy to some of its items.
+This Stet package totals a hierarchy whose categories and items may sit under several parents. A product that's filed under both gifts and kitchen counts once in each, and just once in the store. So a category's children don't always add up to its total, and the package says why. It can also show the hierarchy as a tree, list a category's items, compare several categories, and narrow the hierarchy to some of its items.
 
-Add it with `stet add PATH/TO/THIS/FOLDER local/rollup`, and then:
+## A first example
+Add the package to your project with `stet add PATH/TO/THIS/FOLDER local/rollup`. This program totals a small store, and prints the text below it.
 
 ```stet
 import local/rollup { Category, Item, Rollup }
@@ -50,8 +51,42 @@ The store's children add up to 1130, but its total is 850:
 ```
 That program is demo/main.stet. To run it here: `stet build demo/main.stet -o tmp/demo && tmp/demo`.
 
-## Just the top few levels
-Give `tree` or `tree_text` the number of `levels` to show. With those same sales:
+In that table, the *total* of gifts is 400, for the candle, the apron and the mug. Its *exclusive* total is 120, since only the candle belongs to gifts alone, and the others are in the kitchen too. The store's *overlap* is 280, since adding gifts to kitchen would count the apron and the mug twice.
+
+## The input
+`Rollup.new(categories, items)` checks the hierarchy and totals it. A category has a name and any number of parents, and one with none is at the top level. An item has a name, a whole-number amount and any number of categories.
+- Categories may be given in any order. Naming a parent twice is the same as naming it once.
+- An item that's in no category counts only toward the whole hierarchy, and is shown at the top level.
+- An amount may be negative, as for a refund. An overlap can then be negative, and an exclusive total can be larger than the total.
+
+It fails with a `Problem` if two categories or two items have the same name, if a parent or an item's category is unknown, or if the categories form a loop. A loop is named, as in `the categories form a loop: 'gifts' is under 'sale' is under 'gifts'`. It also fails if any of the five figures below doesn't fit in an Int, even if all the totals do, as when an item of 2^62 is in two children of one category.
+
+## The figures
+`figures(name)` returns a category's `Figures`, or none if there's no such category. `whole()` returns those of the whole hierarchy, as if it were one more category above the top-level ones.
+
+| Figure | What it is |
+|-|-|
+| `total` | Every item under the category, at any depth, counted once. |
+| `exclusive` | The items that belong to it alone, because every path to them from the top goes through it. |
+| `own` | The items that are filed directly under it. |
+| `children` | The sum of its children's totals. |
+| `overlap` | What `own` and `children` count too often, so that `own + children - overlap == total`. |
+
+## Explaining an overlap
+`explain(name)` returns a list of *repeats*, or none if there's no such category. `explain_whole()` does the same for the whole hierarchy. A `Repeat` is an item or a category that `own + children` counts more than once. It has an `amount`, the children that it's counted `through`, and `is_own` if it's an item that's filed directly under the explained category. Its `excess()` is its amount for each time that it's counted after the first, and the excesses add up to the overlap.
+
+A repeated category stands for the items that the explained category can only reach through it, and its amount is their sum. That's why the example names the mugs, and not the blue mug. If a red mug were filed under both mugs and gifts, the store could reach it without going through the mugs, so it would have a repeat of its own. If a category's amount doesn't fit in an Int, its items are listed singly in its place. A repeat whose amount is 0 is left out.
+
+An explanation depends only on what's under its category. Putting the blue mug in a sale outside the store would change the exclusive total of the mugs, but not the store's explanation. So a repeated category's amount can differ from both its total and its exclusive total.
+
+The repeats with the largest excesses come first, whatever their sign. In a tie, categories and any items that are listed in their place come before the other items. Within each kind, those that are filed nearest to the explained category come first. NOTES.md has the exact order.
+
+## The display tree
+`tree_text()` returns the table in the example, and `tree()` returns its rows as data, each with a depth. There's a row for each *filing*, which is one place where a category or an item sits. A category's items come before its children, each in the order that they were given.
+
+Something that's filed in several places is shown in full just once, which in the whole tree is at its first row. Its other rows point there, by having that row's position in `shown_at`. They still show its amount, so that the children can be added up by eye.
+
+Pass either call `with_items: false` for just the categories, a number of `levels` for just the top few, or both. With the same sales as above:
 
 ```stet
 Console.print(sales.tree_text(levels: 2))
@@ -63,11 +98,13 @@ total  exclusive  overlap
   730        450        0    kitchen
   850        850        0  (everything)
 ```
-The top level is level 1, and the items and categories that are directly under a row are one level further down. A row's figures still count everything under it, shown or not. With 0 levels there are no rows, and the text has just its first and last lines. With at least as many as the tree has, you get the whole tree.
+The top level is level 1, and the items and categories that are directly under a row are one level further down. A row's figures still count everything under it, shown or not. With 0 levels there are no rows, and the text has just its first and last lines. With at least as many as the tree has, you get the whole tree. A negative number is the caller's mistake, and doesn't compile or else panics.
 
-There's one row for each filing that some path from the top reaches within those levels. To make room for them, when the whole tree has more levels than you asked for, a shared category is expanded at its highest row, or the first of those in a tie. Its other rows point there, even earlier ones. A shared item is always shown in full at its first row.
+There's one row for each filing that some path from the top reaches within those levels. A shared category's first row may be too deep to have room for what's under it. So when the whole tree has more levels than you asked for, a shared category is expanded at its highest row, or the first of those in a tie. Its other rows point there, even earlier ones. A shared item is always shown in full at its first row.
 
 ## Listing, comparing and narrowing
+This program adds a sale beside the store, and asks three questions about it.
+
 ```stet
 import local/rollup { Category, Item, Rollup }
 
@@ -116,31 +153,12 @@ What's in the kitchen but not on sale brought in 80:
 ```
 That program is demo/questions.stet. To run it here: `stet build demo/questions.stet -o tmp/questions && tmp/questions`.
 
-## The calls
 | Call | What it returns |
 |-|-|
-| `Rollup.new(categories, items)` | The totaled hierarchy. It fails with a `Problem` for a loop, a name that's used twice, an unknown category, or a figure that doesn't fit in an Int. |
-| `figures(name)` | A category's `Figures`, or none if there's no such category. |
-| `explain(name)` | The shared items and branches that make up its overlap, largest first, each with the children that repeat it. |
-| `whole()`, `explain_whole()` | The same for the whole hierarchy, as if it were one category above the top-level ones. |
-| `tree()` | The display tree, as a list of rows with depths. A shared branch is expanded once, which in the whole tree is where it first appears. Its other rows have that row's position in `shown_at`. |
-| `tree_text()` | That tree as the table above. Pass either call `with_items: false` for just the categories, `levels: 3` for just the top three levels, or both. |
 | `list(name)` | The name and amount of each item under a category, at any depth, in the order they were given, or none if there's no such category. Pass `only_exclusive: true` for just those of its exclusive total. |
 | `list_whole()` | All the items, even those in no category. |
 | `compare(names)` | A `Comparison` of any categories, even one under another. A name that's chosen twice counts once, at its first place. |
 | `narrow(any_of, all_of, without)` | A new `Rollup` with every category and link, but just the items that are under at least one of `any_of`, every one of `all_of` and none of `without`. A list that's empty or left out sets no condition. |
-
-| Figure | What it is |
-|-|-|
-| `total` | Every item under the category, counted once. |
-| `exclusive` | The items that belong to it alone: every path to them from the top goes through it. |
-| `own` | The items that are filed directly under it. |
-| `children` | The sum of its children's totals. |
-| `overlap` | What those two count too often, so `own + children - overlap == total`. |
-
-An explanation depends only on what's under its category. A repeated category's amount is the items for which every path from the explained category goes through it, so it can differ from both of its figures in the tree. Its other items have their own repeats, or are in another category's. If that amount doesn't fit in an Int, its items are listed singly.
-
-A loop is named, as in `the categories form a loop: 'gifts' is under 'sale' is under 'gifts'`.
 
 | In a `Comparison` | What it is |
 |-|-|
@@ -159,14 +177,14 @@ A loop is named, as in `the categories form a loop: 'gifts' is under 'sale' is u
 | `:overflow(category)` | After narrowing, a figure of this category doesn't fit in an Int. It's none for the whole's. |
 
 ## Names
-Names are compared exactly, so case and spaces matter: `"mug"` and `"mug "` are two names. The tree's text puts a name in single quotes if it begins or ends with a space, or could pass for the layout, even once its characters of no width are taken out. Other look-alikes, such as two spellings of é, aren't detected. They count as different names, though they look the same.
+Names are compared exactly, so case and spaces matter: `"mug"` and `"mug "` are two names. The tree's text puts a name in single quotes if it begins or ends with a space, or could be mistaken for one of the table's own signs, as `- sale` or `(everything)` could. Adding invisible characters to such a name doesn't get around that. Other look-alikes, such as two spellings of é, aren't detected. They count as different names, though they look the same.
 
 Names that are returned as data are exactly as you gave them. In all text (the tree's, and that of a `Repeat`, a `Part`, a `Problem` or a `Refusal`), a control character or a direction override is shown as U+FFFD, and a direction mark is left out. So a name can't add a line, or send an escape to the terminal.
 
-## Speed
-A branch that's a plain tree is summed directly, with one addition for each link. Anything with several parents is tracked separately, but only until its paths meet again. Totaling 100,000 categories and a million items, a quarter of them shared, takes under a second. Nothing recurses, so any depth works.
+## Speed and limits
+A branch that's a plain tree is summed directly, with one addition for each link. Anything with several parents is tracked separately, but only until its paths meet again. Totaling 100,000 categories and a million items, a quarter of them shared, takes under a second. Nothing recurses, so any depth works. More than 2^30 categories, or links between them, are refused. There's no limit on the work that a call does, so the slow cases below run until they finish or memory runs out.
 
-A shared part costs a step for each link on its separate paths. So the slow cases are many shared parts whose paths are very long or very wide. Each of these takes four times as much when its sizes double:
+An item or a category with several parents costs a step for each link on its separate paths. So the slow cases have many of those, whose paths are very long or very wide. Each of these takes four times as much when its sizes double:
 
 | Hierarchy | Call | Cost |
 |-|-|-|
@@ -176,15 +194,17 @@ A shared part costs a step for each link on its separate paths. So the slow case
 | One item that's filed in 10,000 categories | `explain`, for all of them | 5 s |
 | 30,000 levels | `tree_text`, which indents each level | 2 GB |
 
+An ordinary calendar of running totals is such a case. Take ten years of days, each under its own running total, which is under the next day's. With a million sales that are each filed under just a day, `Rollup.new` takes 0.3 s. If each is also in one of ten top-level product categories, it takes about 20 s, and `explain_whole` takes about as long again.
+
 One call of `explain` can take about as long as `Rollup.new` did, or longer if its answer is very large. For great depths, use `tree` in place of `tree_text`, or pass `levels`. What's below the last level isn't visited, so the text of the top 3 of those 30,000 levels takes about a millisecond.
 
-On those 100,000 categories and million items, a listing takes 0.04 s, and comparing or narrowing by 1,000 names takes 0.3 s. Each goes through the whole hierarchy, however small its answer is. They can take longer in three ways:
+On those 100,000 categories and million items, a listing takes 0.04 s, and comparing or narrowing by 1,000 names takes 0.3 s. Each goes through the whole hierarchy, however small its answer is. They can cost more in three ways:
 - `narrow` totals the kept items again, so it has the slow cases of `Rollup.new`. If every category has three random parents and every item three random categories, each takes 20 s at that size.
 - A comparison's answer can be huge. In that same hierarchy, a million parts with 140 million names take 7.5 s and 8 GB.
-- `compare` and `all_of` keep up to a bit for each category and chosen name. Comparing all 100,000 categories takes 3.5 s.
+- `compare` and `all_of` keep up to a bit for each category and chosen name. Comparing all 100,000 categories takes 3.5 s. Comparing very many can use up the memory, even if the answer is small. With 100,000 top-level categories and one item in each, comparing them all takes 1.3 GB, and with 300,000 it takes 11 GB.
 
 ## What's proved
-These are proved for any categories and items that you give `Rollup.new`. `stet prove --list-claims` lists the claims, and core/given.stet says what their words mean.
+Stet's prover has shown that these hold for any categories and items that you give `Rollup.new`. `stet prove --list-claims` lists the claims, and core/given.stet says what their words mean.
 
 **The figures,** of each category and of the whole:
 - An item counts exactly once toward every category above it, and toward no other.
@@ -198,18 +218,22 @@ These are proved for any categories and items that you give `Rollup.new`. `stet 
 - `compare` and `narrow` refuse the first unknown name. Otherwise they refuse exactly when something in their answer doesn't fit in an Int.
 
 **An explanation,** for every call that returns:
-- Its repeats' excesses add up to the overlap. An excess is a repeat's amount, for each time that it's counted after the first.
+- Its repeats' excesses add up to the overlap.
 - Each repeat is a real item or category. It's counted at least twice, and `is_own` and `through` say just where.
 - A repeat has its item's amount, or the sum of the items for which every path from the explained category goes through its category. In the whole's explanation, that's the exclusive total.
-- There's one repeat for each item or category whose amount isn't 0, that's counted more than once, and that doesn't belong to one lower category alone, going by just the paths from the explained category. If such a category's amount doesn't fit in an Int, its items take its place. There are no others.
+- Each item or category that's counted more than once has one repeat, apart from three cases, and there are no other repeats:
+  - It has none if its amount is 0.
+  - It has none if every path to it from the explained category goes through the same lower category, since the highest such category stands for it.
+  - A category has none if its amount doesn't fit in an Int. Then each item that it would have stood for has one after all, unless that item's amount is 0.
 - The largest excesses come first, whatever their sign, and the names in `through` are sorted.
 
 **The rows of `tree`,** for every call that returns:
 - Without `levels`, each category has one row under each of its parents, or at the top level if it has none. So does each item, unless items are left out.
-- With `levels`, that holds for each filing that some path from the top reaches within them, and no row is below the last level.
+- With `levels`, each of those filings has its row if some path from the top reaches it within that many levels, and no row is below the last level.
 - There are no other rows, and each has the right depth and the right amount, whatever the number of levels.
 - If a category or an item has several rows, just one shows it in full. The others point there, and have nothing under them.
-- That row is an item's first, and without `levels`, a category's first too. With `levels`, either you get a whole tree of that kind, or each category is expanded at the first of its highest rows.
+- An item is shown in full at its first row. Without `levels`, so is a category.
+- With `levels`, every category is expanded at the first of its highest rows, or else the tree leaves no filing out and every category is expanded at its first row.
 - A branch's rows stay together, so indenting each row by its depth puts it under its parent.
 
 **A listing** has just the items that its figure counts, each once with its name and amount, in the order they were given, and adds up to that figure. It's none just for an unknown category.
@@ -225,15 +249,17 @@ These are proved for any categories and items that you give `Rollup.new`. `stet 
 - `Rollup.new`, `compare`, `narrow` and the listings always end.
 - `figures`, `whole`, `compare` and the listings can't panic.
 - `tree` can't panic if `levels` is left out or is at least 0. A negative number does panic, so check one that a user typed with `LevelCount.of(n)`, which is none if it's negative.
-- `Rollup.new` and `narrow` can only panic if a sum overflows 128 bits, and an explanation only at one index in its search for the categories below. Both are checked at run time.
+- `Rollup.new` and `narrow` can only panic if a sum overflows 128 bits. An explanation can only panic while it searches for the categories below, where one list index isn't proved to be in range. Both are checked at run time.
 
 ## What's only tested
-- The order of the rows that share a parent.
-- That an explanation is the very same, ties included, with every category outside it gone.
-- That enough `levels` give the very same rows as leaving the option out, and that those which aren't shown cost almost nothing.
-- All text: `tree_text`, and that of a `Problem`, a `Refusal`, a `Repeat` and a `Part`.
-- That an overflow names a category with no other overflow below it.
-- That a narrowed hierarchy puts its rows, and repeats that tie, in the same order as one that's built from its items.
-- That the calls for explanations and trees end, and that `tree_text` doesn't panic.
+- Rows that share a parent come in the order described above, and so do repeats that tie.
+- An explanation stays the very same, ties included, if every category outside it is removed.
+- Enough `levels` give the very same rows as leaving the option out, and levels that aren't shown cost almost nothing.
+- All text is as described: that of `tree_text`, a `Problem`, a `Refusal`, a `Repeat` and a `Part`.
+- An overflow names a category that has no other overflow below it.
+- A narrowed hierarchy puts its rows, and repeats that tie, in the same order as one that's built from its items.
+- The calls for explanations and trees always end, and `tree_text` doesn't panic.
 
 The tests compare figures, explanations, listings, comparisons, narrowings, trees and their text (at every number of levels) with a plain model, on every loop-free way to link five categories and on generated hierarchies. They also try very wide ones, every way to link four categories for loops, amounts near the limits of an Int, names that are nearly alike or look like the text's layout, and every Unicode character in a name. test/large.stet runs a million items. No test is large enough to be refused for having over 2^30 categories or links, and the speeds above were measured by hand.
+
+To check all of this, run `stet prove --thorough` and then `stet test --thorough --scripts`.
