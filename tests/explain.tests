@@ -63,6 +63,21 @@ test "when repeats tie, a category comes before the items, whatever their sign" 
     == [:category("mugs"), :item("apron"), :item("refund")]
 }
 
+test "when categories tie, the nearest comes first, and then the one under the earlier child" {
+  var sample = shop_of(["flasks", "mugs", "tins", "cards"].map(name => item(name, 5, [name])))
+  sample.categories.insert(0, category("flasks", ["travel", "tea"]))
+  sample.categories.insert(0, category("tins", ["kitchen", "garden"]))
+  sample.categories.extend([
+    category("garden", ["store"]),
+    category("travel", ["gifts"]),
+    category("tea", ["kitchen"]),
+    category("cards", ["gifts", "garden"]),
+  ])
+
+  expect sample.totals().explain("store")?.map(repeat => repeat.member)
+    == [:category("mugs"), :category("cards"), :category("tins"), :category("flasks")]
+}
+
 test "when items tie, the one that's filed nearest comes first, and then the one given first" {
   totals = shop_of([
     item("red mug", 5, ["mugs", "gifts"]),
