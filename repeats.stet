@@ -231,16 +231,16 @@ fn Rollup.item_repeat(self, number: Size, route: Route, category: Size) -> Repea
   item = @hierarchy.shape.items[number]
   if item.amount == 0 { return none }
 
-  is_own = item.categories.has(category)
-  through = match route {
+  (is_own, through) = match route {
     :own_paths => {
+      is_direct = item.categories.has(category)
       children = children_on_paths(@hierarchy.shape, item.categories, category)
-      if Int(is_own) + children.size < 2 { return none }
-      @sorted_names(children)
+      if Int(is_direct) + children.size < 2 { return none }
+      (is_direct, @sorted_names(children))
     }
     :with_branch(names) => {
       proof behind.is_counted_alike(shape, item.categories, gate, category)
-      copy names
+      (false, copy names)
     }
   }
 
